@@ -1,0 +1,58 @@
+// The command: reads spans from files or standard input, and prints the report.
+import cli
+import io
+import printf
+import ./input { Unit }
+import ./span { Span }
+
+// Builds each request's call tree from spans, which are read as one JSON object per line.
+data Options {
+  files: List<cli.FileOrDash>,  // where the spans are (default: standard input)
+  unit: Unit = :ms,             // what a start or an end counts, if it's a number
+}
+
+Options is cli.Cli { files as "FILE", unit as "--unit" }
+
+// The spans that have been read, and whether any input had to be left out.
+type Reading { spans: List<Span> = [], is_incomplete: Bool = false }
+
+// Prints a message on standard error. It may have text from the input.
+fn complain(message: Str) {
+  io.print_error("spantree: {printf.replace_control_chars(message)}")
+}
+
+fn Reading.leave_out(edit self, warning: Str) {
+  complain(warning)
+  @is_incomplete = true
+}
+
+// One damaged line shouldn't hide thousands of good ones, so it's reported and skipped.
+fn Reading.add_lines(edit self, take reader: io.Reader, source: Str, unit: Unit) {
+  var line_number = 0
+  reader.each_line(line => {
+    line_number += 1
+    if line.trim().is_empty() { return }
+    parsed = input.parse_span(line, unit) catch e {
+      return @leave_out("{source}:{line_number}: skipped: {e}")
+    }
+
+    @spans.push(parsed)
+  })
+}
+
+fn read_spans(options: Options) -> Reading {
+  var reading = Reading {}
+  if options.files.is_empty() { reading.add_lines(io.stdin(), "-", options.unit) }
+  for file in options.files {
+    reading.add_lines(io.reader_or_stdin(file.path()), file.text(), options.unit)
+  }
+
+  reading
+}
+
+fn main() -> u8 {
+  options = cli.read<Options>("spantree") catch e { return cli.report(e) }
+  reading = read_spans(options) catch e { return io.report(2, "spantree: {e}") }
+  Console.print(reading.spans.size.with_noun("span", "spans"))
+  if reading.is_incomplete { 1 } else { 0 }
+}
