@@ -7,3 +7,5 @@ pub type Time = Int where -max_time <= it <= max_time
 
 // It has the microseconds from `start` up to `end`, but not `end` itself.
 pub data Interval { start: Time, end: Time } where start <= end
+
+pub fn Interval.length(self) -> Int { @end - @start }

@@ -2,8 +2,8 @@
 import cli
 import io
 import printf
+import ./collection { Collection }
 import ./input { Unit }
-import ./span { Span }
 
 // Builds each request's call tree from spans, which are read as one JSON object per line.
 data Options {
@@ -14,7 +14,7 @@ data Options {
 Options is cli.Cli { files as "FILE", unit as "--unit" }
 
 // The spans that have been read, and whether any input had to be left out.
-type Reading { spans: List<Span> = [], is_incomplete: Bool = false }
+type Reading { spans: Collection = Collection(), is_incomplete: Bool = false }
 
 // Prints a message on standard error. It may have text from the input.
 fn complain(message: Str) {
@@ -36,7 +36,12 @@ fn Reading.add_lines(edit self, take reader: io.Reader, source: Str, unit: Unit)
       return @leave_out("{source}:{line_number}: skipped: {e}")
     }
 
-    @spans.push(parsed)
+    if @spans.add(parsed) is :conflicts_with_earlier {
+      @leave_out(
+        "{source}:{line_number}: span {parsed.id} of request {parsed.trace} differs from an "
+          + "earlier record of it, and only the longest is kept"
+      )
+    }
   })
 }
 
@@ -53,6 +58,7 @@ fn read_spans(options: Options) -> Reading {
 fn main() -> u8 {
   options = cli.read<Options>("spantree") catch e { return cli.report(e) }
   reading = read_spans(options) catch e { return io.report(2, "spantree: {e}") }
-  Console.print(reading.spans.size.with_noun("span", "spans"))
+  span_count = reading.spans.requests.values().sum(spans => spans.size)
+  Console.print(span_count.with_noun("span", "spans"))
   if reading.is_incomplete { 1 } else { 0 }
 }

@@ -34,6 +34,19 @@ test "a damaged line is reported, and the rest are used" with scenarios {
   })
 }
 
+test "a copy is dropped silently, and a conflict with a warning" with scenarios {
+  with_tool(() => {
+    expected = run_command("web db")
+    expect run_command("web db db web") == expected
+    expect run_command("web - db", input: db_spans.replace("60", "20")) == CommandResult {
+      exit_code: 1,
+      stdout: expected.stdout,
+      stderr: "spantree: db:1: span b of request t1 differs from an earlier record of it, "
+        + "and only the longest is kept\n",
+    }
+  })
+}
+
 test "a file that can't be read, or a wrong option, stops the command" with scenarios {
   with_tool(() => {
     expect run_command("web x")
