@@ -9,3 +9,20 @@ pub type Time = Int where -max_time <= it <= max_time
 pub data Interval { start: Time, end: Time } where start <= end
 
 pub fn Interval.length(self) -> Int { @end - @start }
+
+// An interval encloses one that starts or ends at the same time, since clocks are often coarse.
+pub fn Interval.encloses(self, other: Interval) -> Bool {
+  @start <= other.start and other.end <= @end
+}
+
+// Returns the shortest interval that encloses them all.
+pub fn hull(intervals: [Interval]) -> Interval {
+  require intervals.size > 0
+
+  var whole = intervals[0]
+  for each in intervals {
+    whole = Interval { start: min(whole.start, each.start), end: max(whole.end, each.end) }
+  }
+
+  whole
+}

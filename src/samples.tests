@@ -29,3 +29,8 @@ pub fn Sketch.span(self) -> Span {
     if @is_query { "query" } else { "work" },
   )
 }
+
+// Returns the last span with each id.
+pub fn distinct_spans(sketches: [Sketch]) -> List<Span> {
+  Map.of(sketches, sketch => (sketch.id, sketch.span())).values()
+}

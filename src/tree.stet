@@ -1,0 +1,93 @@
+// One request's call tree.
+import ./forest { Forest }
+import ./interval { Interval, hull }
+import ./lineage { Lineage }
+import ./own_time { idle_count, own_time }
+import ./span { Span }
+
+// Stands in for a lost parent. Its time is the stretch that its children cover.
+pub data Placeholder { id: Text, time: Interval }
+
+// The forest's nodes are the spans, followed by the placeholders.
+pub type Tree {
+  pub readonly lineage: Lineage,
+  pub readonly placeholders: List<Placeholder>,
+  pub readonly forest: Forest,
+}
+  claim @forest.places.size == @lineage.spans.size + @placeholders.size
+  claim every node, place in @forest.places {
+    if place.parent is some(above) { may_link(@lineage, @placeholders, node, above) }
+  }
+
+// A span may only go below the parent that it names, or that parent's placeholder.
+pub spec fn may_link(lineage: Lineage, placeholders: [Placeholder], node: Int, above: Int) -> Bool {
+  child = lineage.spans.get(node) else return false
+  if lineage.spans.get(above) is some(parent) { return child.parent == parent.id }
+  placeholders.get(above - lineage.spans.size) is some(lost) and child.parent == lost.id
+}
+
+// The spans have to be one request's, each with an id of its own.
+pub fn Tree.new(take spans: List<Span>) -> Tree {
+  require spans.size > 0
+
+  // With the forest's claims, this says that a walk of the tree meets each span once.
+  claim is_permutation(result.lineage.spans, old spans)
+
+  lineage = Lineage(spans)
+  var parents = lineage.forest.places.map(place => place.parent)
+  var placeholders = List<Placeholder>()
+  for id, orphans in lineage.orphans {
+    invariant parents.size == lineage.spans.size + placeholders.size
+    invariant every node, parent in parents {
+      if parent is some(above) { may_link(lineage, placeholders, node, above) }
+    }
+
+    time = hull(orphans.map(orphan => lineage.spans[orphan].time))
+    placeholders.push(Placeholder { id, time })
+    parents.push(none)
+    for orphan in orphans {
+      invariant parents.size == lineage.spans.size + placeholders.size
+      invariant every node, parent in parents {
+        if parent is some(above) { may_link(lineage, placeholders, node, above) }
+      }
+
+      parents[orphan] = parents.size - 1
+    }
+  }
+
+  Tree { lineage, placeholders, forest: Forest(parents) }
+}
+
+pub type Node = recorded(read Span) | lost(read Placeholder)
+
+pub fn Tree.node(self, node: Size) -> Node {
+  span_count = @lineage.spans.size
+  if node < span_count {
+    :recorded(@lineage.spans[node])
+  } else {
+    :lost(@placeholders[node - span_count])
+  }
+}
+
+pub fn Tree.time(self, node: Size) -> Interval {
+  match @node(node) {
+    :recorded(span) => span.time
+    :lost(placeholder) => placeholder.time
+  }
+}
+
+pub fn Tree.child_times(self, node: Size) -> List<Interval> {
+  @forest.children[node].map(child => @time(child))
+}
+
+pub fn Tree.own_time(self, node: Size) -> Int {
+  claim result == idle_count(@child_times(node), @time(node).start, @time(node).end)
+  claim 0 <= result <= @time(node).length()
+
+  own_time(@time(node), @child_times(node))
+}
+
+pub fn Tree.trace(self) -> Str { @lineage.spans[0].trace }
+
+// A request lasts from its first start to its last end, even if that's after its root has ended.
+pub fn Tree.extent(self) -> Interval { hull(@lineage.spans.map(span => span.time)) }
