@@ -1,4 +1,5 @@
 // Points and stretches of time, in microseconds.
+import decimal
 
 // This is the end of the year 9999, counted from 1970, so every RFC 3339 timestamp is in range.
 const max_time = 253_402_300_800_000_000
@@ -25,4 +26,15 @@ pub fn hull(intervals: [Interval]) -> Interval {
   }
 
   whole
+}
+
+pub fn Interval.intersection(self, other: Interval) -> Interval? {
+  start = max(@start, other.start)
+  end = min(@end, other.end)
+  if start <= end { Interval { start, end } } else { none }
+}
+
+// Formats microseconds exactly, as in "1,200.5". A total over many spans may not fit in an Int.
+pub fn as_milliseconds(micros: i128) -> Text {
+  decimal.text(micros, 3).without_trailing_zeros().with_commas()
 }
