@@ -4,11 +4,15 @@ import io
 import printf
 import ./collection { Collection }
 import ./input { Unit }
+import ./timeline { Width }
+import ./tree { Tree }
+import ./waterfall { waterfall }
 
 // Builds each request's call tree from spans, which are read as one JSON object per line.
 data Options {
   files: List<cli.FileOrDash>,  // where the spans are (default: standard input)
   unit: Unit = :ms,             // what a start or an end counts, if it's a number
+  width: Width = 40,            // how many columns the bars have
 }
 
 Options is cli.Cli { files as "FILE", unit as "--unit" }
@@ -58,7 +62,10 @@ fn read_spans(options: Options) -> Reading {
 fn main() -> u8 {
   options = cli.read<Options>("spantree") catch e { return cli.report(e) }
   reading = read_spans(options) catch e { return io.report(2, "spantree: {e}") }
-  span_count = reading.spans.requests.values().sum(spans => spans.size)
-  Console.print(span_count.with_noun("span", "spans"))
+  trees = reading.spans.requests.map((_, spans) => Tree(spans.values()))
+  io.with_stdout(add => for tree in trees { add(waterfall(tree, options.width)) }) catch e {
+    return io.report(2, "spantree: the output is incomplete: {e}")
+  }
+
   if reading.is_incomplete { 1 } else { 0 }
 }

@@ -17,7 +17,8 @@ fn with_tool(scene: fn()) {
 
 test "spans are gathered from files and standard input" with scenarios {
   with_tool(() => {
-    expected = CommandResult { stdout: "2 spans\n" }
+    expected = CommandResult { stdout: run_command("web db").stdout }
+    expect expected.stdout.contains("Request t1: 100 ms, 2 spans")
     expect run_command("web db") == expected
     expect run_command("db -", input: web_spans) == expected
     expect run_command("", input: "{web_spans}\r\n  \n{db_spans}") == expected

@@ -1,0 +1,93 @@
+// Prints one request's tree, with a row for each node.
+import decimal
+import printf
+import unicode
+import ./interval { as_milliseconds }
+import ./span { Span }
+import ./timeline { Timeline, Width }
+import ./tree { Tree }
+
+// Deeper rows give their depth as a number, or the output would grow with the depth squared.
+const max_indent = 40
+
+const headings: List<Text> = ["start", "total", "own", "waiting", "", "operation"]
+
+pub fn waterfall(tree: Tree, width: Width) -> Text {
+  timeline = Timeline { extent: tree.extent(), width }
+  places = places_needed(tree)
+  var rows: List<List<Text>> = [headings], branches = Branches {}
+  for node in tree.forest.order {
+    operation = branches.next(tree, node) + describe(tree, node)
+    rows.push(timing_cells(tree, node, timeline, places) + [operation])
+  }
+
+  trace = printf.replace_control_chars(tree.trace())
+  spans = tree.lineage.spans.size.with_noun("span", "spans")
+  "Request {trace}: {as_milliseconds(timeline.extent.length())} ms, {spans}\n"
+    + unicode.format_table(rows, [:right, :right, :right, :right])
+}
+
+// Returns the fewest decimal places that show each of the request's times exactly, in milliseconds.
+fn places_needed(tree: Tree) -> decimal.Places {
+  origin = tree.extent().start
+  for places in 0..3 {
+    step = 10.pow(3 - places)
+    is_exact = tree.lineage.spans.all(
+      span => (span.time.start - origin) % step == 0 and span.time.length() % step == 0
+    )
+    if is_exact { return places }
+  }
+
+  3
+}
+
+fn timing_cells(tree: Tree, node: Size, timeline: Timeline, places: decimal.Places) -> List<Text> {
+  time = tree.time(node)
+  start = cell(time.start - timeline.extent.start, places)
+  total = cell(time.length(), places)
+  if tree.node(node) is :lost(_) {
+    return [start, total, "?", "?", timeline.placeholder_bar(time)]
+  }
+
+  own = tree.own_time(node)
+  bar = timeline.span_bar(time, tree.child_times(node))
+  [start, total, cell(own, places), cell(time.length() - own, places), bar]
+}
+
+fn cell(micros: Int, places: decimal.Places) -> Text {
+  decimal.text(micros / 10.pow(3 - places), places).with_commas()
+}
+
+fn describe(tree: Tree, node: Size) -> Text {
+  match tree.node(node) {
+    :lost(placeholder) => "(lost parent #{placeholder.id})"
+    :recorded(span) => {
+      note = if link_note(tree, node, span) is some(text) { "  [{text}]" } else { "" }
+      "{span.label()} #{span.id}{note}"
+    }
+  }
+}
+
+// Says what's unusual about where a span is, if anything.
+fn link_note(tree: Tree, node: Size, span: Span) -> Text? {
+  named = try span.parent
+  above = tree.forest.places[node].parent else return "cut from #{named} to break a loop"
+  if tree.time(above).encloses(span.time) { none } else { "runs outside its parent" }
+}
+
+// The lines that join each row to its parent. At each level down to the latest row, it keeps
+// whether a sibling is still to come.
+type Branches { continues: List<Bool> = [] }
+
+// Returns the lines for a node's row. The nodes have to come in the forest's order.
+fn Branches.next(edit self, tree: Tree, node: Size) -> Text {
+  place = tree.forest.places[node]
+  parent = place.parent else return ""
+  is_last = tree.forest.children[parent].last() == node
+  @continues.truncate(place.depth - 1)
+  lines = @continues.first_items(max_indent).map(continues => if continues { "│  " } else { "   " })
+  @continues.push(not is_last)
+
+  depth = if place.depth > max_indent + 1 { "(depth {place.depth}) " } else { "" }
+  lines.join("") + (if is_last { "└─ " } else { "├─ " }) + depth
+}
