@@ -32,6 +32,8 @@ pub spec fn lists_children(children: [List<Size>], parents: [Size?]) -> Bool {
     }
 }
 
+pub fn Forest.parents(self) -> List<Size?> { @places.map(place => place.parent) }
+
 // Returns where `steps` moves from child to parent lead, or none if that's past the top.
 spec fn Forest.ancestor(self, node: Size, steps: Int) -> Size? {
   decreases steps

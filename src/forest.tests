@@ -1,5 +1,3 @@
-fn parents_in(forest: Forest) -> List<Size?> { forest.places.map(place => place.parent) }
-
 test "a child may come before its parent" {
   forest = Forest([2, none, 1, 1, none])
   expect forest.order == [1, 2, 0, 3, 4]
@@ -7,10 +5,10 @@ test "a child may come before its parent" {
   expect forest.places[0] == Place { parent: 2, top: 1, depth: 2 }
 }
 
-test "a node that names itself becomes a top" { expect parents_in(Forest([1, 1])) == [1, none] }
+test "a node that names itself becomes a top" { expect Forest([1, 1]).parents() == [1, none] }
 
 test "a loop is cut at its lowest node, and what hangs from it stays" {
-  expect parents_in(Forest([3, 2, 3, 1])) == [3, none, 3, 1]
+  expect Forest([3, 2, 3, 1]).parents() == [3, none, 3, 1]
 }
 
 test "a very deep tree doesn't overflow the stack" {
@@ -47,7 +45,7 @@ test "every way for five nodes to name parents agrees with a plain model" {
     }
 
     forest = Forest(parents)
-    expect parents_in(forest) == expected
+    expect forest.parents() == expected
     expect forest.order == preorder(expected, none)
   }
 }

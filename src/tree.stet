@@ -34,7 +34,7 @@ pub fn Tree.new(take spans: List<Span>) -> Tree {
   claim is_permutation(result.lineage.spans, old spans)
 
   lineage = Lineage(spans)
-  var parents = lineage.forest.places.map(place => place.parent)
+  var parents = lineage.forest.parents()
   var placeholders = List<Placeholder>()
   for id, orphans in lineage.orphans {
     invariant parents.size == lineage.spans.size + placeholders.size
