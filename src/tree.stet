@@ -1,12 +1,14 @@
 // One request's call tree.
+import ./adoption { Refusal, is_only_candidate, judge_families }
 import ./forest { Forest }
 import ./interval { Interval, hull }
 import ./lineage { Lineage }
 import ./own_time { idle_count, own_time }
 import ./span { Span }
 
-// Stands in for a lost parent. Its time is the stretch that its children cover.
-pub data Placeholder { id: Text, time: Interval }
+// Stands in for a lost parent whose children weren't adopted. Its time is the stretch that they
+// cover.
+pub data Placeholder { id: Text, time: Interval, refusal: Refusal }
 
 // The forest's nodes are the spans, followed by the placeholders.
 pub type Tree {
@@ -19,11 +21,20 @@ pub type Tree {
     if place.parent is some(above) { may_link(@lineage, @placeholders, node, above) }
   }
 
-// A span may only go below the parent that it names, or that parent's placeholder.
+// A span may only go below the parent that it names, or that parent's placeholder. An orphan may
+// also go below the only plausible parent that encloses it.
 pub spec fn may_link(lineage: Lineage, placeholders: [Placeholder], node: Int, above: Int) -> Bool {
   child = lineage.spans.get(node) else return false
-  if lineage.spans.get(above) is some(parent) { return child.parent == parent.id }
-  placeholders.get(above - lineage.spans.size) is some(lost) and child.parent == lost.id
+  named = child.parent else return false
+  if above >= lineage.spans.size {
+    return placeholders.get(above - lineage.spans.size) is some(lost) and lost.id == named
+  }
+
+  if lineage.spans.any(span => span.id == named) {
+    lineage.spans.get(above) is some(parent) and parent.id == named
+  } else {
+    is_only_candidate(lineage, above, node)
+  }
 }
 
 // The spans have to be one request's, each with an id of its own.
@@ -36,22 +47,29 @@ pub fn Tree.new(take spans: List<Span>) -> Tree {
   lineage = Lineage(spans)
   var parents = lineage.forest.parents()
   var placeholders = List<Placeholder>()
-  for id, orphans in lineage.orphans {
+  for family in judge_families(lineage) {
     invariant parents.size == lineage.spans.size + placeholders.size
     invariant every node, parent in parents {
       if parent is some(above) { may_link(lineage, placeholders, node, above) }
     }
 
-    time = hull(orphans.map(orphan => lineage.spans[orphan].time))
-    placeholders.push(Placeholder { id, time })
-    parents.push(none)
-    for orphan in orphans {
+    new_parent: Size = match family.verdict {
+      :adopted(parent) => parent
+      :refused(refusal) => {
+        time = hull(family.orphans.map(orphan => lineage.spans[orphan].time))
+        placeholders.push(Placeholder { id: family.lost_id, time, refusal })
+        parents.push(none)
+        parents.size - 1
+      }
+    }
+
+    for orphan in family.orphans {
       invariant parents.size == lineage.spans.size + placeholders.size
       invariant every node, parent in parents {
         if parent is some(above) { may_link(lineage, placeholders, node, above) }
       }
 
-      parents[orphan] = parents.size - 1
+      parents[orphan] = new_parent
     }
   }
 

@@ -8,13 +8,16 @@ fn outline(spans: [Span]) -> Text {
   outline_nodes(tree, tops)
 }
 
+fn name_of(tree: Tree, node: Size) -> Text {
+  match tree.node(node) {
+    :recorded(span) => span.id
+    :lost(placeholder) => "?{placeholder.id}"
+  }
+}
+
 fn outline_nodes(tree: Tree, nodes: [Size]) -> Text {
   parts = nodes.map(node => {
-    name = match tree.node(node) {
-      :recorded(span) => "{span.id}"
-      :lost(placeholder) => "?{placeholder.id}"
-    }
-
+    name = name_of(tree, node)
     children = tree.forest.children[node]
     if children.is_empty() { name } else { "{name}({outline_nodes(tree, children)})" }
   })
@@ -43,6 +46,12 @@ test "the orphans of one lost parent share a placeholder that covers them" {
   expect Tree(spans).placeholders[0].time == Interval { start: 10_000, end: 45_000 }
 }
 
+test "an adopted orphan takes its descendants along, and needs no placeholder" {
+  spans = [sample("a", "", 0, 99), sample("b", "a", 50, 60), sample("o", "x", 10, 20)]
+  expect outline(spans + [sample("c", "o", 12, 14)]) == "a(o(c) b)"
+  expect outline(spans + [sample("c", "a", 5, 25)]) == "a(c b) ?x(o)"
+}
+
 test "a loop of parents is cut at the span that starts first" {
   expect outline([sample("a", "a", 0, 9)]) == "a"
   expect outline([sample("a", "b", 2, 3), sample("b", "c", 0, 9), sample("c", "a", 4, 5)])
@@ -60,4 +69,76 @@ test "the order of the spans doesn't matter" (first: Sketch, others: List<Sketch
   in_order = outline(spans)
   rng.shuffle(edit spans)
   expect outline(spans) == in_order
+}
+
+// What follows is a slow model of the rules, in which a parent is an id and "?x" is a placeholder.
+
+// Returns the ids that a span's parents lead to, one after another. It gives up on a loop.
+fn ancestors(parents: Map<Text, Text>, id: Str) -> List<Text> {
+  var found = List<Text>(), at: Text = id
+  for _ in 0..=parents.size {
+    at = parents.get(at) else break
+    found.push(at)
+  }
+
+  found
+}
+
+fn comes_first(a: Span, b: Span) -> Bool {
+  (a.time.start, b.time.end, a.id) <= (b.time.start, a.time.end, b.id)
+}
+
+fn model_parents(spans: [Span]) -> Map<Text, Text> {
+  var named = Map<Text, Text>()
+  for span in spans {
+    if span.parent is some(parent) { named[span.id] = parent }
+  }
+
+  var known = copy named
+  for span in spans {
+    above = ancestors(named, span.id)
+    if above.has(span.id)
+        and spans.all(other => not above.has(other.id) or comes_first(span, other)) {
+      _ = known.swap_remove(span.id)
+    }
+  }
+
+  orphans = spans.filter(span => span.parent is some(id) and spans.all(other => other.id != id))
+  var guessed = copy known
+  for orphan in orphans {
+    lost = named[orphan.id]
+    choices = orphans
+      .filter(other => other.parent == lost)
+      .map(
+        sibling => spans.filter(
+          span => not ancestors(known, span.id).has(lost)
+            and span.time.start <= sibling.time.start
+            and span.time.end >= sibling.time.end
+        )
+      )
+    is_clear = choices.all(choice => choice.size == 1 and choice == choices[0])
+    guessed[orphan.id] = if is_clear { choices[0][0].id } else { "?{lost}" }
+  }
+
+  var parents = copy guessed
+  for orphan in orphans {
+    if orphans.any(
+      other => other.parent == orphan.parent and ancestors(guessed, other.id).has(other.id)
+    ) {
+      parents[orphan.id] = "?{named[orphan.id]}"
+    }
+  }
+
+  parents
+}
+
+test "every span gets the parent that a slow model gives it" (first: Sketch, others: List<Sketch>) {
+  spans = distinct_spans([first] + others)
+  tree = Tree(spans)
+  var parents = Map<Text, Text>()
+  for node, place in tree.forest.places {
+    if place.parent is some(above) { parents[name_of(tree, node)] = name_of(tree, above) }
+  }
+
+  expect parents == model_parents(spans)
 }

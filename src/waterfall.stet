@@ -60,7 +60,7 @@ fn cell(micros: Int, places: decimal.Places) -> Text {
 
 fn describe(tree: Tree, node: Size) -> Text {
   match tree.node(node) {
-    :lost(placeholder) => "(lost parent #{placeholder.id})"
+    :lost(placeholder) => "(lost parent #{placeholder.id})  [{placeholder.refusal.reason}]"
     :recorded(span) => {
       note = if link_note(tree, node, span) is some(text) { "  [{text}]" } else { "" }
       "{span.label()} #{span.id}{note}"
@@ -72,6 +72,10 @@ fn describe(tree: Tree, node: Size) -> Text {
 fn link_note(tree: Tree, node: Size, span: Span) -> Text? {
   named = try span.parent
   above = tree.forest.places[node].parent else return "cut from #{named} to break a loop"
+  if tree.node(above) is :recorded(parent) and parent.id != named {
+    return "adopted: its parent #{named} was lost"
+  }
+
   if tree.time(above).encloses(span.time) { none } else { "runs outside its parent" }
 }
 

@@ -29,8 +29,18 @@ test "lost parents, loops and late children are pointed out" {
     start  total  own  waiting                operation
         0     40   30       10  |███░      |  work #a  [cut from #b to break a loop]
        30     20   20        0  |   ██     |  └─ work #b  [runs outside its parent]
-       70     30    ?        ?  |       ···|  (lost parent #x)
+       70     30    ?        ?  |       ···|  (lost parent #x)  [no plausible parent encloses all of its children]
        70     30   30        0  |       ███|  └─ work #c
+
+    """
+}
+
+test "an adopted orphan is marked, and its time counts as its new parent's waiting" {
+  expect draw([sample("a", "", 0, 100), sample("b", "x", 20, 50)]) == """
+    Request t: 100 ms, 2 spans
+    start  total  own  waiting                operation
+        0    100   70       30  |██░░░█████|  work #a
+       20     30   30        0  |  ███     |  └─ work #b  [adopted: its parent #x was lost]
 
     """
 }
