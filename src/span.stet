@@ -4,6 +4,6 @@ import ./interval { Interval }
 // has a meaning within that request.
 pub data Span { trace: Text, id: Text, parent: Text?, service: Text, name: Text, time: Interval }
 
-pub fn Span.label(self) -> Text {
-  if @service.is_empty() { @name } else { "{@service}: {@name}" }
+pub fn label(service: Str, name: Str) -> Text {
+  if service.is_empty() { name } else { "{service}: {name}" }
 }

@@ -3,7 +3,7 @@ import decimal
 import printf
 import unicode
 import ./interval { as_milliseconds }
-import ./span { Span }
+import ./span { Span, label }
 import ./timeline { Timeline, Width }
 import ./tree { Tree }
 
@@ -63,7 +63,7 @@ fn describe(tree: Tree, node: Size) -> Text {
     :lost(placeholder) => "(lost parent #{placeholder.id})  [{placeholder.refusal.reason}]"
     :recorded(span) => {
       note = if link_note(tree, node, span) is some(text) { "  [{text}]" } else { "" }
-      "{span.label()} #{span.id}{note}"
+      "{label(span.service, span.name)} #{span.id}{note}"
     }
   }
 }

@@ -1,0 +1,29 @@
+import ./samples { sample }
+
+test "numbers, ids and quoted strings are values" {
+  expect pattern_of("GET /users/42/orders?page=7") == "GET /users/?/orders?page=?"
+  expect pattern_of("GET user_42:5f3a9c01d2") == "GET user_?:?"
+  expect pattern_of("GET /f/123e4567-e89b-12d3-a456-426614174000.png") == "GET /f/?.png"
+  expect pattern_of("WHERE name = 'O''Brien' AND city = 'Köln'") == "WHERE name = ? AND city = ?"
+}
+
+test "a list of values is one value" {
+  list = each("1", "1, 2, 3", "'a','b'", "$1, $2", "?, ?")
+  expect pattern_of("WHERE id IN ({list})") == "WHERE id IN (?)"
+}
+
+test "names stay as they are" {
+  name = each("", "s3 GET /v2/ec2", `SELECT "items"`, "can't and won't", "open 'quote", "größe1 $")
+  expect pattern_of(name) == name
+}
+
+test "calls to different services aren't similar" {
+  call = sample("a", "", 0, 1, "GET 1")
+  expect Kind.of(call) == Kind.of(Span { ..call, name: "GET 2" })
+  expect Kind.of(call) != Kind.of(Span { ..call, service: "cache" })
+  expect Kind.of(call) != Kind.of(Span { ..call, name: "SET 1" })
+}
+
+test "any name has a pattern, and it's no longer" (name: Text) {
+  expect pattern_of(name).size <= name.size
+}
