@@ -2,16 +2,19 @@
 import cli
 import io
 import printf
+import terminal
 import ./collection { Collection }
 import ./input { Unit }
+import ./runs { MinRun, find_runs }
 import ./timeline { Width }
 import ./tree { Tree }
-import ./waterfall { waterfall }
+import ./waterfall { Style, waterfall }
 
 // Builds each request's call tree from spans, which are read as one JSON object per line.
 data Options {
   files: List<cli.FileOrDash>,  // where the spans are (default: standard input)
   unit: Unit = :ms,             // what a start or an end counts, if it's a number
+  min_run: MinRun = 3,          // how many similar calls in a row make a run
   width: Width = 40,            // how many columns the bars have
 }
 
@@ -63,7 +66,13 @@ fn main() -> u8 {
   options = cli.read<Options>("spantree") catch e { return cli.report(e) }
   reading = read_spans(options) catch e { return io.report(2, "spantree: {e}") }
   trees = reading.spans.requests.map((_, spans) => Tree(spans.values()))
-  io.with_stdout(add => for tree in trees { add(waterfall(tree, options.width)) }) catch e {
+  has_color = terminal.palette(:output) is not :plain | :no_color
+  style = Style { width: options.width, has_color }
+  io.with_stdout(
+    add => for tree in trees {
+      add(waterfall(tree, find_runs(tree, options.min_run), style))
+    }
+  ) catch e {
     return io.report(2, "spantree: the output is incomplete: {e}")
   }
 

@@ -3,6 +3,7 @@ import decimal
 import printf
 import unicode
 import ./interval { as_milliseconds }
+import ./runs { Run }
 import ./span { Span, label }
 import ./timeline { Timeline, Width }
 import ./tree { Tree }
@@ -10,21 +11,56 @@ import ./tree { Tree }
 // Deeper rows give their depth as a number, or the output would grow with the depth squared.
 const max_indent = 40
 
-const headings: List<Text> = ["start", "total", "own", "waiting", "", "operation"]
+const headings: List<Text> = ["start", "total", "own", "waiting", "timeline", "run", "operation"]
 
-pub fn waterfall(tree: Tree, width: Width) -> Text {
-  timeline = Timeline { extent: tree.extent(), width }
+pub data Style { width: Width, has_color: Bool = false }
+
+pub fn waterfall(tree: Tree, runs: [Run], style: Style) -> Text {
+  timeline = Timeline { extent: tree.extent(), width: style.width }
   places = places_needed(tree)
+  marks = run_marks(runs)
   var rows: List<List<Text>> = [headings], branches = Branches {}
   for node in tree.forest.order {
     operation = branches.next(tree, node) + describe(tree, node)
-    rows.push(timing_cells(tree, node, timeline, places) + [operation])
+    rows.push(timing_cells(tree, node, timeline, places) + [marks.get(node) else "", operation])
   }
 
+  table = unicode.format_table(rows, [:right, :right, :right, :right])
+  lines = table.lines()
+  var text = "{title(tree)}\n{lines[0]}\n"
+  for row, node in tree.forest.order {
+    line = lines[row + 1]
+    text.add(if style.has_color and marks.has(node) { "{in_yellow(line)}\n" } else { "{line}\n" })
+  }
+
+  for at, run in runs { text.add("{run_mark(at)}: {describe_run(run)}\n") }
+  text
+}
+
+fn title(tree: Tree) -> Text {
   trace = printf.replace_control_chars(tree.trace())
   spans = tree.lineage.spans.size.with_noun("span", "spans")
-  "Request {trace}: {as_milliseconds(timeline.extent.length())} ms, {spans}\n"
-    + unicode.format_table(rows, [:right, :right, :right, :right])
+  "Request {trace}: {as_milliseconds(tree.extent().length())} ms, {spans}"
+}
+
+fn in_yellow(text: Str) -> Text { "\u{1b}[33m{text}\u{1b}[0m" }
+
+fn run_mark(at: Size) -> Text { "»{at + 1}" }
+
+// Returns the mark of each node that's in a run.
+fn run_marks(runs: [Run]) -> Map<Size, Text> {
+  var marks = Map<Size, Text>()
+  for at, run in runs {
+    for call in run.calls { marks[call.node] = run_mark(at) }
+  }
+
+  marks
+}
+
+fn describe_run(run: Run) -> Text {
+  took = as_milliseconds(run.time_in_calls())
+  "{run.calls.size.with_commas()} calls in a row took {took} ms, and one batch might save "
+    + "{as_milliseconds(run.saving())} ms: {printf.replace_control_chars(run.kind().label())}"
 }
 
 // Returns the fewest decimal places that show each of the request's times exactly, in milliseconds.

@@ -1,7 +1,11 @@
 import ./interval { Interval }
+import ./runs { find_runs }
 import ./samples { Sketch, distinct_spans, sample }
 
-fn draw(spans: [Span]) -> Text { waterfall(Tree(spans), 10) }
+fn draw(spans: [Span], has_color: Bool = false) -> Text {
+  tree = Tree(spans)
+  waterfall(tree, find_runs(tree, 3), Style { width: 10, has_color })
+}
 
 test "each row has a span's times, its bar and its place in the tree" {
   spans = [
@@ -13,11 +17,11 @@ test "each row has a span's times, its bar and its place in the tree" {
 
   expect draw(spans) == """
     Request t: 100 ms, 4 spans
-    start  total  own  waiting                operation
-        0    100   30       70  |█░░░░░░░██|  web: GET /cart #a
-       10     50   40       10  | █░███    |  ├─ work #b
-       20     10   10        0  |  █       |  │  └─ work #c
-       40     40   40        0  |    ████  |  └─ work #d
+    start  total  own  waiting  timeline      run  operation
+        0    100   30       70  |█░░░░░░░██|       web: GET /cart #a
+       10     50   40       10  | █░███    |       ├─ work #b
+       20     10   10        0  |  █       |       │  └─ work #c
+       40     40   40        0  |    ████  |       └─ work #d
 
     """
 }
@@ -26,11 +30,11 @@ test "lost parents, loops and late children are pointed out" {
   spans = [sample("a", "b", 0, 40), sample("b", "a", 30, 50), sample("c", "x", 70, 100)]
   expect draw(spans) == """
     Request t: 100 ms, 3 spans
-    start  total  own  waiting                operation
-        0     40   30       10  |███░      |  work #a  [cut from #b to break a loop]
-       30     20   20        0  |   ██     |  └─ work #b  [runs outside its parent]
-       70     30    ?        ?  |       ···|  (lost parent #x)  [no plausible parent encloses all of its children]
-       70     30   30        0  |       ███|  └─ work #c
+    start  total  own  waiting  timeline      run  operation
+        0     40   30       10  |███░      |       work #a  [cut from #b to break a loop]
+       30     20   20        0  |   ██     |       └─ work #b  [runs outside its parent]
+       70     30    ?        ?  |       ···|       (lost parent #x)  [no plausible parent encloses all of its children]
+       70     30   30        0  |       ███|       └─ work #c
 
     """
 }
@@ -38,27 +42,58 @@ test "lost parents, loops and late children are pointed out" {
 test "an adopted orphan is marked, and its time counts as its new parent's waiting" {
   expect draw([sample("a", "", 0, 100), sample("b", "x", 20, 50)]) == """
     Request t: 100 ms, 2 spans
-    start  total  own  waiting                operation
-        0    100   70       30  |██░░░█████|  work #a
-       20     30   30        0  |  ███     |  └─ work #b  [adopted: its parent #x was lost]
+    start  total  own  waiting  timeline      run  operation
+        0    100   70       30  |██░░░█████|       work #a
+       20     30   30        0  |  ███     |       └─ work #b  [adopted: its parent #x was lost]
 
     """
+}
+
+fn page_with_a_run(call: Str) -> List<Span> {
+  [
+    sample("a", "", 0, 100),
+    sample("b", "a", 0, 20, "{call} 7"),
+    sample("c", "a", 20, 30, "log"),
+    sample("d", "a", 30, 60, "{call} 8"),
+    sample("e", "a", 60, 80, "{call} 9"),
+  ]
+}
+
+test "the calls of a run are marked, and the run is explained" {
+  expect draw(page_with_a_run("get")) == """
+    Request t: 100 ms, 5 spans
+    start  total  own  waiting  timeline      run  operation
+        0    100   20       80  |░░░░░░░░██|       work #a
+        0     20   20        0  |██        |  »1   ├─ get 7 #b
+       20     10   10        0  |  █       |       ├─ log #c
+       30     30   30        0  |   ███    |  »1   ├─ get 8 #d
+       60     20   20        0  |      ██  |  »1   └─ get 9 #e
+    »1: 3 calls in a row took 70 ms, and one batch might save 40 ms: get ?
+
+    """
+}
+
+test "in color, only the calls of a run are yellow" {
+  lines = draw(page_with_a_run("get"), has_color: true).lines().map(line => "{line}")
+  expect lines.filter(line => line.starts_with("\u{1b}[33m")).map(line => line.last_bytes(6))
+    == ["#b\u{1b}[0m", "#d\u{1b}[0m", "#e\u{1b}[0m"]
 }
 
 test "times have as many decimal places as the request needs" {
   brief = Span { ..sample("b", "a", 0, 0), time: Interval { start: 0, end: 250 } }
   expect draw([sample("a", "", 0, 2000), brief]).lines()[2]
-    == " 0.00  2,000.00  1,999.75     0.25  |██████████|  work #a"
+    == " 0.00  2,000.00  1,999.75     0.25  |██████████|       work #a"
 }
 
 test "a name can't add a row or control the terminal" {
   drawn = draw([Span { ..sample("a\n", "", 0, 1, "x\n\u{1b}[2J"), trace: "\u{1b}\n" }])
   expect drawn.lines().size == 3 and not drawn.contains("\u{1b}")
+  expect not draw(page_with_a_run("\u{1b}")).contains("\u{1b}")
 }
 
 test "indenting stops in a very deep tree" {
   chain = List.filled_by(100, n => sample("{n}", if n == 0 { "" } else { "{n - 1}" }, 0, 1))
-  expect draw(chain).ends_with("|  " + " ".repeat(120) + "└─ (depth 99) work #99\n")
+  expect draw(chain).ends_with("|       " + " ".repeat(120) + "└─ (depth 99) work #99\n")
 }
 
 test "each span has exactly one row" (first: Sketch, others: List<Sketch>) {
