@@ -34,3 +34,7 @@ pub fn Sketch.span(self) -> Span {
 pub fn distinct_spans(sketches: [Sketch]) -> List<Span> {
   Map.of(sketches, sketch => (sketch.id, sketch.span())).values()
 }
+
+pub fn in_request(trace: Str, spans: [Span]) -> List<Span> {
+  spans.map(span => Span { ..span, trace })
+}

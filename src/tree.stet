@@ -2,6 +2,7 @@
 import ./adoption { Refusal, is_only_candidate, judge_families }
 import ./forest { Forest }
 import ./interval { Interval, hull }
+import ./kind { Kind }
 import ./lineage { Lineage }
 import ./own_time { idle_count, own_time }
 import ./span { Span }
@@ -93,6 +94,9 @@ pub fn Tree.time(self, node: Size) -> Interval {
     :lost(placeholder) => placeholder.time
   }
 }
+
+// Returns none for a placeholder.
+pub fn Tree.kind(self, node: Size) -> Kind? { Kind.of(try @lineage.spans.get(node)) }
 
 pub fn Tree.child_times(self, node: Size) -> List<Interval> {
   @forest.children[node].map(child => @time(child))
