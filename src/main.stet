@@ -5,10 +5,10 @@ import printf
 import terminal
 import ./collection { Collection }
 import ./input { Unit }
-import ./runs { MinRun, find_runs }
+import ./report { Settings, write_report }
+import ./runs { MinRun }
 import ./timeline { Width }
-import ./tree { Tree }
-import ./waterfall { Style, waterfall }
+import ./waterfall { Style }
 
 // Builds each request's call tree from spans, which are read as one JSON object per line.
 data Options {
@@ -65,14 +65,9 @@ fn read_spans(options: Options) -> Reading {
 fn main() -> u8 {
   options = cli.read<Options>("spantree") catch e { return cli.report(e) }
   reading = read_spans(options) catch e { return io.report(2, "spantree: {e}") }
-  trees = reading.spans.requests.map((_, spans) => Tree(spans.values()))
   has_color = terminal.palette(:output) is not :plain | :no_color
-  style = Style { width: options.width, has_color }
-  io.with_stdout(
-    add => for tree in trees {
-      add(waterfall(tree, find_runs(tree, options.min_run), style))
-    }
-  ) catch e {
+  settings = Settings { min_run: options.min_run, style: Style { width: options.width, has_color } }
+  io.with_stdout(add => write_report(reading.spans, settings, add)) catch e {
     return io.report(2, "spantree: the output is incomplete: {e}")
   }
 

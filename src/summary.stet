@@ -1,0 +1,95 @@
+// Says where the time goes in a group of requests that have one shape.
+import printf
+import unicode
+import ./interval { as_milliseconds }
+import ./kind { Kind }
+import ./runs { Run }
+import ./tree { Tree }
+
+// The summary lists this many of the operations with the most own time.
+const listed_operations = 3
+
+// The trees are slowest first, and `runs` has the runs in each.
+pub fn summary(number: Int, trees: [Tree], runs: [List<Run>]) -> Text {
+  require trees.size > 0, runs.size == trees.size
+
+  "=== Shape {number}: {title(trees[0])}\n{durations(trees)}\n"
+    + own_times(trees)
+    + repeated_calls(runs)
+}
+
+// A shape is named after the first span of its slowest request.
+fn title(tree: Tree) -> Text {
+  first = tree.forest.order.first_where(node => node < tree.lineage.spans.size)
+    else panic("a request has a span")
+  printf.replace_control_chars(Kind.of(tree.lineage.spans[first]).label())
+}
+
+fn durations(trees: [Tree]) -> Text {
+  lengths = trees.map(tree => tree.extent().length())
+  slowest = as_milliseconds(lengths[0])
+  if trees.size == 1 { return "1 request, of {slowest} ms" }
+
+  median = (lengths[(trees.size - 1) / 2] + lengths[trees.size / 2]) / 2
+  "{trees.size.with_commas()} requests, median {as_milliseconds(median)} ms, slowest {slowest} ms"
+}
+
+fn own_times(trees: [Tree]) -> Text {
+  var totals = Map<Kind, i128>()
+  for tree in trees {
+    for node, span in tree.lineage.spans {
+      totals.get_or_insert(Kind.of(span), 0) += tree.own_time(node)
+    }
+  }
+
+  whole = totals.values().sum()
+  ranked = totals.entry_list()
+    .filter(entry => entry.value > 0)
+    .sorted_by(entry => (-entry.value, entry.key))
+  rows = ranked.first_items(listed_operations).map(entry => {
+    percent = entry.value.mul_div(100, whole, :half_up) else panic("the whole has this part in it")
+    row: List<Text> = ["", "{as_milliseconds(entry.value)} ms", "{percent}%", entry.key.label()]
+    row
+  })
+
+  if rows.is_empty() {
+    ""
+  } else {
+    "Most own time:\n" + unicode.format_table(rows, [:left, :right, :right])
+  }
+}
+
+// What the runs of one kind of call add up to.
+type Tally { requests: Set<Size> = Set(), longest: Size = 0, saving: i128 = 0 }
+
+fn repeated_calls(runs: [List<Run>]) -> Text {
+  var tallies = Map<Kind, Tally>()
+  for request, request_runs in runs {
+    for run in request_runs {
+      edit tally = tallies.get_or_insert(run.kind(), Tally {})
+      tally.requests.add(request)
+      tally.longest = max(tally.longest, run.calls.size)
+      tally.saving += run.saving()
+    }
+  }
+
+  ranked = tallies.entry_list().sorted_by(entry => (-entry.value.saving, entry.key))
+  rows = ranked.map(entry => {
+    tally = entry.value
+    row: List<Text> = [
+      "",
+      "{as_milliseconds(tally.saving)} ms",
+      "up to {tally.longest.with_commas()} in a row",
+      "in {tally.requests.size.with_noun("request", "requests")}",
+      entry.key.label(),
+    ]
+
+    row
+  })
+
+  if rows.is_empty() {
+    ""
+  } else {
+    "Batching might save:\n" + unicode.format_table(rows, [:left, :right])
+  }
+}
