@@ -1,5 +1,5 @@
 // These tests run the real main on a simulated machine.
-import server/scenarios { CommandResult, run_command, start_command }
+import server/scenarios { CommandResult, run_command, start_command, write_file }
 
 const web_spans = """
   \{"trace":"t1","id":"a","service":"web","name":"GET /cart","start":0,"end":100}
@@ -22,6 +22,56 @@ test "spans are gathered from files and standard input" with scenarios {
     expect run_command("web db") == expected
     expect run_command("db -", input: web_spans) == expected
     expect run_command("", input: "{web_spans}\r\n  \n{db_spans}") == expected
+  })
+}
+
+test "--request picks one request" with scenarios {
+  with_tool(() => {
+    expect run_command("web - db --request t1", input: web_spans.replace("t1", "t2"))
+      == run_command("web db")
+    expect run_command("web --request t2")
+      == CommandResult { exit_code: 2, stderr: "spantree: no span has the trace t2\n" }
+  })
+}
+
+test "--slowest limits the waterfalls, but not the summary" with scenarios {
+  with_tool(() => {
+    slower = web_spans.replace("t1", "t2").replace("100", "300")
+    expect run_command("web - --slowest 1 --width 8", input: slower).stdout == """
+      2 spans in 2 requests of 1 shape
+      Times are in ms. █ is own time, ░ is waiting for children, and · is a lost parent.
+
+      === Shape 1: web: GET /cart
+      2 requests, median 200 ms, slowest 300 ms
+      Most own time:
+        400 ms  100%  web: GET /cart
+
+      Request t2: 300 ms, 1 span
+      start  total  own  waiting  timeline    run  operation
+          0    300  300        0  |████████|       web: GET /cart #a
+      (1 waterfall not shown)
+
+      """
+  })
+}
+
+test "--unit says what the times count" with scenarios {
+  with_tool(() => {
+    expect run_command("web --unit s").stdout.contains("Request t1: 100,000 ms")
+    expect run_command("web --unit us").stdout.contains("Request t1: 0.1 ms")
+  })
+}
+
+test "--min-run sets the shortest run, and it's only in color on a terminal" with scenarios {
+  with_tool(() => {
+    second = db_spans.replace(`"b"`, `"c"`).replace("60", "70").replace("10", "60")
+    write_file("more", second)
+    expect not run_command("web db more").stdout.contains("»")
+
+    piped = run_command("web db more --min-run 2").stdout
+    expect piped.contains("»1: 2 calls in a row took 60 ms") and not piped.contains("\u{1b}")
+    expect run_command("TERM=xterm web db more --min-run 2", has_terminal: true).stdout
+      .contains("\u{1b}[33m")
   })
 }
 
@@ -52,7 +102,9 @@ test "a file that can't be read, or a wrong option, stops the command" with scen
   with_tool(() => {
     expect run_command("web x")
       == CommandResult { exit_code: 2, stderr: "spantree: \"x\": no such file or folder\n" }
-    expect run_command("web --unit days").exit_code == 2
+    expect run_command(
+      "web {each("--unit days", "--min-run 1", "--width 0", "--slowest -1")}"
+    ).exit_code == 2
   })
 }
 
