@@ -1,6 +1,7 @@
 // Decides whether the orphans of a lost parent can be given another one.
 import ./forest { on_loops }
 import ./lineage { Lineage }
+import ./span { Span }
 
 pub table Refusal | reason: Str {
   not_enclosed    | "no plausible parent encloses all of its children"
@@ -41,10 +42,11 @@ pub spec fn is_justified(lineage: Lineage, family: Family) -> Bool {
 pub fn judge_families(lineage: Lineage) -> List<Family> {
   claim every family in result { is_justified(lineage, family) }
 
+  skips = skip_table(lineage.spans)
   families = lineage.orphans.map((lost_id, orphans) => Family {
     lost_id,
     orphans,
-    verdict: judge(lineage, orphans),
+    verdict: judge(lineage, skips, orphans),
   })
 
   // Two families can each be enclosed by the other, and then neither guess is better.
@@ -65,8 +67,9 @@ fn parents_if_adopted(lineage: Lineage, families: [Family]) -> List<Size?> {
   parents
 }
 
-fn judge(lineage: Lineage, orphans: [Size]) -> Verdict {
+fn judge(lineage: Lineage, skips: [Size], orphans: [Size]) -> Verdict {
   require orphans.size > 0
+  proved require is_skip_table(skips, lineage.spans, lineage.spans.size)
 
   // They're adopted by a span exactly when it's the only candidate for each of them.
   claim every parent: Size {
@@ -74,10 +77,10 @@ fn judge(lineage: Lineage, orphans: [Size]) -> Verdict {
       == every orphan in orphans { is_only_candidate(lineage, parent, orphan) }
   }
 
-  first = judge_one(lineage, orphans[0])
+  first = judge_one(lineage, skips, orphans[0])
   if first is :refused(_) { return first }
   for orphan in orphans[1..] {
-    verdict = judge_one(lineage, orphan)
+    verdict = judge_one(lineage, skips, orphan)
     if verdict is :refused(_) { return verdict }
     if verdict != first { return :refused(:not_enclosed) }
   }
@@ -85,23 +88,34 @@ fn judge(lineage: Lineage, orphans: [Size]) -> Verdict {
   first
 }
 
-fn judge_one(lineage: Lineage, orphan: Size) -> Verdict {
+// Searches backward from the last span that starts early enough to enclose the orphan.
+fn judge_one(lineage: Lineage, skips: [Size], orphan: Size) -> Verdict {
+  proved require is_skip_table(skips, lineage.spans, lineage.spans.size)
   claim every parent: Size {
     (result == :adopted(parent)) == is_only_candidate(lineage, parent, orphan)
   }
 
   child = lineage.spans[orphan]
   var found: Size? = none
-  for candidate, span in lineage.spans {
-    invariant if found is some(parent) { parent < candidate }
-    invariant every seen in 0..candidate {
+  var remaining = lineage.spans.partition_point(span => span.time.start <= child.time.start)
+  while remaining > 0 {
+    invariant remaining <= lineage.spans.size
+    invariant every span in lineage.spans[..remaining] { span.time.start <= child.time.start }
+    invariant if found is some(parent) { remaining <= parent < lineage.spans.size }
+    invariant every seen in remaining..lineage.spans.size {
       is_plausible_and_encloses(lineage, seen, orphan) == (found == seen)
     }
 
-    if not span.time.encloses(child.time) { continue }
+    candidate = remaining - 1
+    if lineage.spans[candidate].time.end < child.time.end {
+      remaining = skips[candidate]
+      continue
+    }
+
+    remaining = candidate
     if lineage.spans[lineage.forest.places[candidate].top].parent == child.parent { continue }
-    if found is some(earlier) {
-      prove is_plausible_and_encloses(lineage, earlier, orphan)
+    if found is some(other) {
+      prove is_plausible_and_encloses(lineage, other, orphan)
       prove is_plausible_and_encloses(lineage, candidate, orphan)
       return :refused(:ambiguous)
     }
@@ -110,4 +124,33 @@ fn judge_one(lineage: Lineage, orphan: Size) -> Verdict {
   }
 
   if found is some(parent) { :adopted(parent) } else { :refused(:not_enclosed) }
+}
+
+// Says of the first `count` spans that none in `skips[node]..node` ends later than span `node`. So
+// if that one ends too early to enclose an orphan, they all do.
+spec fn is_skip_table(skips: [Size], spans: [Span], count: Int) -> Bool {
+  skips.size == count and count <= spans.size and every node, from in skips {
+    from <= node and every skipped in from..node { spans[skipped].time.end <= spans[node].time.end }
+  }
+}
+
+fn skip_table(spans: [Span]) -> List<Size> {
+  claim is_skip_table(result, spans, spans.size)
+
+  var skips = List<Size>()
+  for node, span in spans {
+    invariant is_skip_table(skips, spans, node)
+
+    var from: Size = node
+    while from > 0 and spans[from - 1].time.end <= span.time.end {
+      invariant from <= node
+      invariant every skipped in from..node { spans[skipped].time.end <= span.time.end }
+
+      from = skips[from - 1]
+    }
+
+    skips.push(from)
+  }
+
+  skips
 }

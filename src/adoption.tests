@@ -1,5 +1,4 @@
 import ./samples { sample }
-import ./span { Span }
 
 // Says what happens to each lost parent's children, as in "x:a y:ambiguous".
 fn verdicts(spans: [Span]) -> Text {

@@ -4,11 +4,15 @@ import ./span { Span }
 
 // A span's node in the forest is its position in `spans`.
 pub type Lineage {
-  pub readonly spans: List<Span>,               // These are in order of their starts.
+  pub readonly spans: List<Span>,
   pub readonly forest: Forest,                  // An orphan is a top here.
   pub readonly orphans: Map<Text, List<Size>>,  // The spans that name each lost parent.
 }
   claim @forest.places.size == @spans.size
+  // The spans are in order of their starts.
+  claim every later, span in @spans {
+    every earlier in 0..later { @spans[earlier].time.start <= span.time.start }
+  }
   // A span is only below the parent that it names.
   claim every node, place in @forest.places {
     if place.parent is some(above) { @spans[node].parent == @spans[above].id }

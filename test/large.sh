@@ -1,0 +1,41 @@
+#!/bin/sh
+# Runs $PROGRAM on 100,000 spans in each of the hardest arrangements, and checks that every span has
+# exactly one row.
+set -eu
+count=100000
+
+generate() {
+  awk -v layout="$1" -v count=$count '
+    function span(trace, id, parent, start, end) {
+      printf "{\"trace\":\"%s\",\"id\":\"s%d\",\"parent\":\"%s\",", trace, id, parent
+      printf "\"name\":\"get %d\",\"start\":%d,\"end\":%d}\n", id, start, end
+    }
+    BEGIN {
+      span(0, 0, "", 0, 2 * count)
+      for (n = 1; n < count; n++) {
+        if (layout == "requests") span(int(n / 20), n, n % 20 ? "s" (n - n % 20) : "", n, n + 1)
+        if (layout == "wide") span(0, n, "s0", n, n + 1)
+        if (layout == "deep") span(0, n, "s" (n - 1), n, 2 * count - n)
+        if (layout == "loop") span(0, n, "s" (n % (count - 1) + 1), n, n + 1)
+        if (layout == "orphans") span(0, n, "lost" n, n, n + 1)
+      }
+    }'
+}
+
+# Takes a layout, and a text that its report has to contain.
+check() {
+  generate "$1" | "$PROGRAM" > report
+  grep -o 'get [0-9]* #s[0-9]*' report > rows
+  if [ "$(wc -l < rows)" -ne $count ] || [ "$(sort -u rows | wc -l)" -ne $count ]; then
+    echo "$1: expected one row for each of $count spans"
+    exit 1
+  fi
+
+  grep -qF -- "$2" report || { echo "$1: expected '$2' in the report"; exit 1; }
+}
+
+check requests '100,000 spans in 5,000 requests of 1 shape'
+check wide '99,999 calls in a row took 99,999 ms'
+check deep '(depth 99999) get 99999'
+check loop 'get 1 #s1  [cut from #s2 to break a loop]'
+check orphans 'get 99999 #s99999  [adopted: its parent #lost99999 was lost]'
