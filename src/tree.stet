@@ -89,6 +89,8 @@ pub fn Tree.node(self, node: Size) -> Node {
 }
 
 pub fn Tree.time(self, node: Size) -> Interval {
+  claim if @lineage.spans.get(node) is some(span) { result == span.time }
+
   match @node(node) {
     :recorded(span) => span.time
     :lost(placeholder) => placeholder.time
@@ -99,6 +101,15 @@ pub fn Tree.time(self, node: Size) -> Interval {
 pub fn Tree.kind(self, node: Size) -> Kind? { Kind.of(try @lineage.spans.get(node)) }
 
 pub fn Tree.child_times(self, node: Size) -> List<Interval> {
+  // It has the time of every node that's directly below this one, and no others.
+  claim every child, place in @forest.places {
+    if place.parent == node { result.has(@time(child)) }
+  }
+
+  claim every time in result {
+    any child, place in @forest.places { place.parent == node and time == @time(child) }
+  }
+
   @forest.children[node].map(child => @time(child))
 }
 
