@@ -19,4 +19,27 @@
 4. An orphan is adopted only when exactly one plausible parent encloses it.
 5. Calls are flagged as a run only if they're similar, and were made one after another.
 6. The report doesn't depend on the order of the records, or on which file each is in.
-7. No record is dropped without a warning, unless it's an exact copy.
+7. No record is dropped without a warning, unless it repeats another or `--request` leaves it out.
+
+## Other rules
+- Of records that disagree, the longest is kept. Ties go to the later start, and then by the texts.
+- A loop of recorded parents is cut at the span that starts first (then the longest, then the lowest
+  id), which is shown at the top level with a note.
+- A span that names no parent is a root, and is never adopted. A request may have several.
+- A span encloses one that starts or ends at the same time. There's no allowance for clock skew.
+- Adoptions are judged on the records alone. If some would form a loop, all of those are refused.
+- An adopted orphan counts as its new parent's child: for waiting, for runs and for the shape.
+- A placeholder is at the top level, after the roots, and covers just its children's times. Its own
+  time is unknown, and its time isn't subtracted from any span's.
+- A child that runs outside its parent is marked, and only the part inside counts as waiting.
+- Siblings are listed by their starts, the longer first. Below 41 levels, rows give their depth as a
+  number instead of being indented further.
+- Calls of another kind, or a pause, don't end a run. A call that overlaps a similar sibling does,
+  and is in no run.
+- A hex id has at least 8 digits. A list of values, as in `IN (1, 2, 3)`, counts as one value.
+- A request lasts from its first start to its last end. Shapes are listed by their requests' total
+  time, and requests slowest first.
+- A summary lists the three kinds of call with the most own time. The percentages are of all the own
+  time, which exceeds the requests' time if calls ran concurrently.
+- Times may be up to about 8,000 years either side of zero. Blank lines are ignored.
+- Control characters in the input are printed as U+FFFD. `NO_COLOR` turns color off.
