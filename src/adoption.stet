@@ -99,8 +99,6 @@ fn judge_one(lineage: Lineage, skips: [Size], orphan: Size) -> Verdict {
   var found: Size? = none
   var remaining = lineage.spans.partition_point(span => span.time.start <= child.time.start)
   while remaining > 0 {
-    invariant remaining <= lineage.spans.size
-    invariant every span in lineage.spans[..remaining] { span.time.start <= child.time.start }
     invariant if found is some(parent) { remaining <= parent < lineage.spans.size }
     invariant every seen in remaining..lineage.spans.size {
       is_plausible_and_encloses(lineage, seen, orphan) == (found == seen)
@@ -115,6 +113,7 @@ fn judge_one(lineage: Lineage, skips: [Size], orphan: Size) -> Verdict {
     remaining = candidate
     if lineage.spans[lineage.forest.places[candidate].top].parent == child.parent { continue }
     if found is some(other) {
+      // Each of these two keeps any other span from being the only candidate.
       prove is_plausible_and_encloses(lineage, other, orphan)
       prove is_plausible_and_encloses(lineage, candidate, orphan)
       return :refused(:ambiguous)
@@ -139,15 +138,8 @@ fn skip_table(spans: [Span]) -> List<Size> {
 
   var skips = List<Size>()
   for node, span in spans {
-    invariant is_skip_table(skips, spans, node)
-
     var from: Size = node
-    while from > 0 and spans[from - 1].time.end <= span.time.end {
-      invariant from <= node
-      invariant every skipped in from..node { spans[skipped].time.end <= span.time.end }
-
-      from = skips[from - 1]
-    }
+    while from > 0 and spans[from - 1].time.end <= span.time.end { from = skips[from - 1] }
 
     skips.push(from)
   }

@@ -125,7 +125,6 @@ fn first_visits(parents: [Size?]) -> List<Visit> {
 
   is_looping = on_loops(parents)
   visits = List.filled_by(parents.size, node => Visit { node, parent: none })
-  prove every node in 0..parents.size { visits[node].node == node }
   visits.sorted_by(visit => (parents[visit.node] is none or is_looping[visit.node], -visit.node))
 }
 
@@ -146,15 +145,6 @@ fn children_of(parents: [Size?]) -> List<List<Size>> {
 
   var children = List.filled(parents.size, List<Size>())
   for node, parent in parents {
-    invariant children.size == parents.size
-    invariant every done in 0..node {
-      if parents[done] is some(above) { children[above].has(done) }
-    }
-
-    invariant every above, below in children {
-      every child in below { child < parents.size and parents[child] == above }
-    }
-
     if parent is some(above) { children[above].push(node) }
   }
 

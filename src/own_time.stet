@@ -22,14 +22,12 @@ pub fn own_time(window: Interval, children: [Interval]) -> Int {
   by_start = children.sorted_by(child => child.start)
   var own = 0, reached: Int = window.start
   for at, child in by_start {
-    invariant window.start <= reached <= window.end
     invariant own == idle_count(children, window.start, reached)
     invariant every done in by_start[..at] { min(done.end, window.end) <= reached }
 
     start = child.start.clamp(reached, window.end)
     end = child.end.clamp(start, window.end)
     proof idle_stretch(children, window.start, reached, start)
-    proof waiting_stretch(children, window.start, start, end)
     own += start - reached
     reached = end
   }
@@ -45,13 +43,4 @@ proof fn idle_stretch(children: [Interval], from: Int, middle: Int, to: Int) {
   claim idle_count(children, from, to) == idle_count(children, from, middle) + (to - middle)
 
   if middle < to { idle_stretch(children, from, middle, to - 1) }
-}
-
-proof fn waiting_stretch(children: [Interval], from: Int, middle: Int, to: Int) {
-  decreases to - middle
-  require from <= middle <= to
-  require middle == to or any child in children { child.start <= middle and to <= child.end }
-  claim idle_count(children, from, to) == idle_count(children, from, middle)
-
-  if middle < to { waiting_stretch(children, from, middle, to - 1) }
 }

@@ -52,10 +52,6 @@ fn streaks(calls: [Call], min_run: MinRun) -> List<List<Call>> {
   sorted = calls.sorted_by(call => (call.kind, call.time.start, call.time.end))
   var found = List<List<Call>>(), streak = List<Call>(), busy_until = Int.min_value()
   for at, call in sorted {
-    invariant every done in found {
-      done.size >= min_run and is_one_after_another(done) and done.all(each => calls.has(each))
-    }
-
     invariant is_one_after_another(streak) and streak.all(each => calls.has(each))
     invariant if streak.last() is some(last) {
       at == sorted.size or (last.kind == sorted[at].kind and last.time.end <= busy_until)

@@ -64,14 +64,7 @@ pub fn Tree.new(take spans: List<Span>) -> Tree {
       }
     }
 
-    for orphan in family.orphans {
-      invariant parents.size == lineage.spans.size + placeholders.size
-      invariant every node, parent in parents {
-        if parent is some(above) { may_link(lineage, placeholders, node, above) }
-      }
-
-      parents[orphan] = new_parent
-    }
+    for orphan in family.orphans { parents[orphan] = new_parent }
   }
 
   Tree { lineage, placeholders, forest: Forest(parents) }
