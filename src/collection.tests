@@ -28,6 +28,18 @@ test "of two records that disagree, the longer is kept" {
   expect collection.requests["t"].values() == [long]
 }
 
+test "of two records that are equally long, the later start wins, and then the texts decide" {
+  loser = Span { ..sample("a", "p", 1, 5, "get"), service: "db" }
+  winner = each(
+    sample("a", "", 2, 6, "add"),
+    sample("a", "q", 1, 5, "add"),
+    Span { ..loser, service: "web", name: "add" },
+    Span { ..loser, name: "put" },
+  )
+
+  expect collect(each([loser, winner], [winner, loser])).requests["t"].values() == [winner]
+}
+
 test "the order of the records doesn't matter" (sketches: List<Sketch>, seed: u64) {
   var records = sketches.map(sketch => sketch.span()), rng = random.new(seed)
   in_order = collect(records)

@@ -17,17 +17,29 @@ pub fn sample(id: Str, parent: Str, start: Int, end: Int, name: Str = "work") ->
 // Generated spans have few ids and times, so that they often repeat, tie, loop or lose a parent.
 pub type Letter = a | b | c | d | e | f | g | h
 pub type Tick = Int where 0 <= it <= 12
-pub data Sketch { id: Letter, parent: Letter?, from: Tick, to: Tick, is_query: Bool }
+
+pub data Sketch {
+  id: Letter,
+  parent: Letter?,
+  from: Tick,
+  to: Tick,
+  is_remote: Bool,
+  is_query: Bool,
+}
+
+// The time of each tick, in microseconds. Some are negative, and they need from 0 to 3 decimal
+// places in milliseconds.
+const moments: [Time; 13] = [-2000, -1000, -500, 0, 1, 2, 10, 999, 1000, 1001, 2000, 3000, 4000]
 
 pub fn Sketch.span(self) -> Span {
-  parent = if @parent is some(letter) { letter.name } else { "" }
-  sample(
-    @id.name,
-    parent,
-    min(@from, @to),
-    max(@from, @to),
-    if @is_query { "query" } else { "work" },
-  )
+  Span {
+    trace: "t",
+    id: @id.name,
+    parent: if @parent is some(letter) { letter.name } else { none },
+    service: if @is_remote { "db" } else { "" },
+    name: if @is_query { "query" } else { "work" },
+    time: Interval { start: moments[min(@from, @to)], end: moments[max(@from, @to)] },
+  }
 }
 
 // Returns the last span with each id.

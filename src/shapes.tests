@@ -22,6 +22,11 @@ test "another kind of call changes a shape" {
   expect groups_of([page(["get"]), page(["get", "put"]), page([])]) == ["0", "1", "2"]
 }
 
+test "the same call to another service changes a shape" {
+  elsewhere = page([]) + [Span { ..sample("0", "root", 0, 1, "get"), service: "cache" }]
+  expect groups_of([page(["get"]), elsewhere]) == ["0", "1"]
+}
+
 test "the same calls with other parents are another shape" {
   nested = page(["auth"]) + [sample("x", "0", 0, 1, "get")]
   expect groups_of([page(["auth", "get"]), nested]) == ["0", "1"]
@@ -39,8 +44,16 @@ test "the costliest shape comes first, and within it the slowest request" {
 // Spells a shape out in full.
 fn spelled(tree: Tree, above: Size?) -> Text {
   nodes = tree.forest.order.filter(node => tree.forest.places[node].parent == above)
-  parts =
-    nodes.map(node => "{tree.lineage.spans.get(node)?.name else "lost"}({spelled(tree, node)})")
+  parts = nodes.map(node => {
+    name = if tree.lineage.spans.get(node) is some(span) {
+      "{span.service}/{span.name}"
+    } else {
+      "lost"
+    }
+
+    "{name}({spelled(tree, node)})"
+  })
+
   Set.of(parts).keys().sorted().join(" ")
 }
 
