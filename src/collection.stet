@@ -7,6 +7,7 @@ pub type Collection { pub readonly requests: Map<Text, Map<Text, Span>> = Map() 
   claim every trace, spans in @requests {
     every id, span in spans { span.trace == trace and span.id == id }
   }
+  claim every _, spans in @requests { spans.size > 0 }
 
 pub fn Collection.new() -> Collection { Collection {} }
 
@@ -24,6 +25,13 @@ pub fn Collection.add(edit self, record: Span) -> Outcome {
   claim @find(record.trace, record.id) is some(kept) and (kept == record or kept == earlier)
   claim every trace: Text, id: Text {
     (trace == record.trace and id == record.id) or @find(trace, id) == (old self).find(trace, id)
+  }
+
+  // Of two records, the one that's kept is the longer, and isn't chosen by which was read first.
+  claim if earlier is some(other) {
+    @find(record.trace, record.id) is some(kept)
+      and kept.time.length() == max(other.time.length(), record.time.length())
+      and kept == if is_preferred(other, record) { other } else { record }
   }
 
   // The caller is told whenever two different records meet.
@@ -45,6 +53,26 @@ pub fn Collection.add(edit self, record: Span) -> Outcome {
 // breaks ties, so that it doesn't matter which was read first.
 fn is_preferred(a: Span, b: Span) -> Bool { rank(a) > rank(b) }
 
-fn rank(record: Span) -> (Int, Int, Text, Text, Text) {
-  (record.time.length(), record.time.start, record.parent else "", record.service, record.name)
+fn rank(record: Span) -> (Int, Int, Bool, Text, Text, Text) {
+  (
+    record.time.length(),
+    record.time.start,
+    record.parent is not none,
+    record.parent else "",
+    record.service,
+    record.name,
+  )
+}
+
+// Any two records that follow each other may be swapped, and the same spans are kept. Swaps lead
+// from any order to any other.
+pub fn swapping_records_changes_nothing(start: Collection, a: Span, b: Span) -> ProofOnly<Bool> {
+  claim result
+
+  var forward = copy start, backward = copy start
+  _ = forward.add(a)
+  _ = forward.add(b)
+  _ = backward.add(b)
+  _ = backward.add(a)
+  proof_only(every trace: Text, id: Text { forward.find(trace, id) == backward.find(trace, id) })
 }
