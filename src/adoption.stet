@@ -1,6 +1,6 @@
 // Decides whether the orphans of a lost parent can be given another one.
-import ./forest { on_loops }
 import ./lineage { Lineage }
+import ./loops { on_loops }
 import ./span { Span }
 
 pub table Refusal | reason: Str {

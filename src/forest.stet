@@ -1,6 +1,6 @@
 // Arranges numbered nodes into trees, given the parent that each one names. Nothing here recurses,
 // so a tree can be as deep as the input makes it.
-import graph
+import ./loops { on_loops }
 
 // Where a node is. `top` is the node with no parent that it's below, or else the node itself.
 pub data Place { parent: Size?, top: Size, depth: Size }
@@ -126,14 +126,6 @@ fn first_visits(parents: [Size?]) -> List<Visit> {
   is_looping = on_loops(parents)
   visits = List.filled_by(parents.size, node => Visit { node, parent: none })
   visits.sorted_by(visit => (parents[visit.node] is none or is_looping[visit.node], -visit.node))
-}
-
-// Says for each node whether following its parents leads back to it.
-pub fn on_loops(parents: [Size?]) -> List<Bool> {
-  claim result.size == parents.size
-
-  links = graph.Graph.of(parents, (edges, parent) => if parent is some(above) { edges.add(above) })
-  links.cycles().map(cycle => cycle is not none)
 }
 
 fn children_of(parents: [Size?]) -> List<List<Size>> {

@@ -1,0 +1,164 @@
+// Finds the loops among numbered nodes, given the parent that each one names.
+
+pub spec fn are_in_range(parents: [Size?]) -> Bool {
+  every parent in parents {
+    if parent is some(above) { above < parents.size }
+  }
+}
+
+// Each of the nodes names the next as its parent.
+pub spec fn is_path(parents: [Size?], nodes: [Size]) -> Bool {
+  every at, node in nodes {
+    node < parents.size
+      and if at > 0 {
+        parents.get(nodes[at - 1]) is some(parent) and parent == node
+      }
+  }
+}
+
+// It's a path whose last node names the first. That may be a single node that names itself.
+pub spec fn is_loop(parents: [Size?], nodes: [Size]) -> Bool {
+  nodes.size > 0 and is_path(parents, nodes) and parents[nodes[nodes.size - 1]] == nodes[0]
+}
+
+pub spec fn is_on_a_loop(parents: [Size?], node: Size) -> Bool {
+  any nodes: List<Size> { is_loop(parents, nodes) and nodes.has(node) }
+}
+
+// Says for each node whether following its parents leads back to it.
+pub fn on_loops(parents: [Size?]) -> List<Bool> {
+  require every parent in parents {
+    if parent is some(above) { above < parents.size }
+  }
+
+  claim result.size == parents.size
+  claim every node, is_looping in result { is_looping == is_on_a_loop(parents, node) }
+
+  var is_looping = List.filled(parents.size, false)
+  loops = find_loops(parents)
+  for at, nodes in loops {
+    invariant is_looping.size == parents.size
+    invariant every node, is_marked in is_looping {
+      if is_marked { is_on_a_loop(parents, node) }
+    }
+
+    invariant every done in loops[..at] {
+      every node in done { is_looping[node] }
+    }
+
+    for node in nodes { is_looping[node] = true }
+  }
+
+  is_looping
+}
+
+// Climbs from each node in turn, as far as a node that's been seen. If it was this climb that saw
+// it, the climb has gone round a loop.
+fn find_loops(parents: [Size?]) -> List<List<Size>> {
+  proved require are_in_range(parents)
+  claim every found in result { is_loop(parents, found) }
+  claim every node in 0..parents.size {
+    if is_on_a_loop(parents, node) {
+      any found in result { found.has(node) }
+    }
+  }
+
+  var loops = List<List<Size>>(), is_seen = List.filled(parents.size, false), path = List<Size>()
+  for start in 0..parents.size {
+    invariant is_seen.size == parents.size and is_closed(parents, is_seen)
+    invariant every node in 0..start { is_seen[node] }
+    invariant every found in loops { is_loop(parents, found) }
+    invariant every node in 0..parents.size {
+      if is_seen[node] and is_on_a_loop(parents, node) {
+        any found in loops { found.has(node) }
+      }
+    }
+
+    spec was_seen = is_seen
+    path.clear()
+    var next: Size? = start
+    while next is some(node) and not is_seen[node] {
+      invariant is_seen.size == parents.size and is_path(parents, path)
+      invariant next == if path.size > 0 { parents[path[path.size - 1]] } else { Size.of(start) }
+      invariant path.size == 0 or path[0] == start
+      invariant path.all_distinct(each => each) and every each in path { not was_seen[each] }
+      invariant every each in 0..parents.size {
+        is_seen[each] == (was_seen[each] or path.has(each))
+      }
+
+      is_seen[node] = true
+      path.push(node)
+      next = parents[node]
+    }
+
+    first = path.find_where(node => next == node) else path.size
+    prove every at in 0..first { not is_on_a_loop(parents, path[at]) } by {
+      climb_never_returns(parents, was_seen, path, first, at)
+    }
+
+    if first < path.size { loops.push(copy path[first..]) }
+  }
+
+  loops
+}
+
+// The parent of each node that's marked is marked too.
+spec fn is_closed(parents: [Size?], is_marked: [Bool]) -> Bool {
+  is_marked.size == parents.size and every node, parent in parents {
+    if is_marked[node] and parent is some(above) { is_marked.get(above) == true }
+  }
+}
+
+proof fn loop_is_all_marked(parents: [Size?], is_marked: [Bool], nodes: [Size]) {
+  require is_closed(parents, is_marked), is_loop(parents, nodes)
+  require any node in nodes { is_marked[node] }
+  claim every node in nodes { is_marked[node] }
+
+  if nodes.find_where(node => is_marked[node]) is some(at) {
+    path_stays_marked(parents, is_marked, nodes, at, nodes.size - 1)
+    prove every to in 0..nodes.size { is_marked[nodes[to]] } by {
+      path_stays_marked(parents, is_marked, nodes, 0, to)
+    }
+  }
+}
+
+proof fn path_stays_marked(parents: [Size?], is_marked: [Bool], nodes: [Size], from: Int, to: Int) {
+  decreases to - from
+  require is_closed(parents, is_marked), is_path(parents, nodes)
+  require 0 <= from <= to < nodes.size, is_marked[nodes[from]]
+  claim is_marked[nodes[to]]
+
+  if from < to { path_stays_marked(parents, is_marked, nodes, from, to - 1) }
+}
+
+// From `path[at]`, parents only lead to the rest of the path and to what was seen before it.
+proof fn climb_never_returns(
+  parents: [Size?],
+  was_seen: [Bool],
+  path: [Size],
+  first: Int,
+  at: Int,
+) {
+  require is_closed(parents, was_seen), is_path(parents, path), 0 <= at < first <= path.size
+  require path.all_distinct(node => node), not was_seen[path[at]]
+  require if parents[path[path.size - 1]] is some(next) {
+    was_seen.get(next) == true or path.get(first) == next
+  }
+
+  claim not is_on_a_loop(parents, path[at])
+
+  rest = path[at + 1..]
+  is_ahead = range_list(0, parents.size)
+    .map(node => was_seen.get(node) == true or rest.any(later => later == node))
+  prove is_closed(parents, is_ahead)
+  prove not is_ahead[path[at]]
+  prove if parents[path[at]] is some(above) { is_ahead.get(above) == true }
+  prove every nodes: List<Size> {
+    if is_loop(parents, nodes) { not nodes.has(path[at]) }
+  } by {
+    if nodes.find(path[at]) is some(here) {
+      prove is_ahead[nodes[if here + 1 < nodes.size { here + 1 } else { 0 }]]
+      loop_is_all_marked(parents, is_ahead, nodes)
+    }
+  }
+}
