@@ -1,6 +1,6 @@
 // Arranges numbered nodes into trees, given the parent that each one names. Nothing here recurses,
 // so a tree can be as deep as the input makes it.
-import ./loops { on_loops }
+import ./loops { cut_loops, every_node_is_below_a_top, is_cut }
 
 // Where a node is. `top` is the node with no parent that it's below, or else the node itself.
 pub data Place { parent: Size?, top: Size, depth: Size }
@@ -25,7 +25,9 @@ pub spec fn is_well_placed(places: [Place], node: Int) -> Bool {
 pub spec fn lists_children(children: [List<Size>], parents: [Size?]) -> Bool {
   children.size == parents.size
     and every node, parent in parents {
-      if parent is some(above) { above < children.size and children[above].has(node) }
+      if parent is some(above) {
+        above < children.size and children[above].count_of(node) == 1
+      }
     }
     and every node, below in children {
       every child in below { child < parents.size and parents[child] == node }
@@ -62,9 +64,6 @@ proof fn ancestors_are_shallower(forest: Forest, node: Size, steps: Int) {
   }
 }
 
-// A node that's waiting to be placed, and the node that the walk reached it from.
-type Visit { node: Size, parent: Size? }
-
 // Each loop of parents is cut by making its lowest node a top.
 pub fn Forest.new(parents: [Size?]) -> Forest {
   require every parent in parents {
@@ -75,57 +74,58 @@ pub fn Forest.new(parents: [Size?]) -> Forest {
   claim result.places.size == parents.size
   claim every node, place in result.places { place.parent is none or place.parent == parents[node] }
 
-  named_children = children_of(parents)
-  var places = List.filled_by(parents.size, node => Place { parent: none, top: node, depth: 0 })
-  var is_placed = List.filled(parents.size, false), order = List<Size>()
-  var stack = first_visits(parents)
-  while stack.pop() is some(visit) {
-    invariant places.size == parents.size and is_placed.size == parents.size
-    invariant every node in order { node < parents.size }
-    invariant every node in 0..parents.size { order.count_of(node) == Int(is_placed[node]) }
-    invariant every node in 0..parents.size {
-      is_placed[node] or any waiting in stack { waiting.node == node }
+  // It's always put below that one, unless it's where a loop is cut.
+  claim is_cut(result.places.map(place => place.parent), parents)
+
+  kept = cut_loops(parents)
+  children = children_of(kept)
+  var places = List.filled_by(kept.size, node => Place { parent: none, top: node, depth: 0 })
+  var stack = tops_of(kept).reversed(), order = List<Size>()
+  spec var is_placed = kept.map(_ => false)
+  while stack.pop() is some(node) {
+    invariant places.size == kept.size and is_placed.size == kept.size
+    invariant every each in order { each < kept.size }
+    invariant every each in stack { each < kept.size }
+    invariant every each in 0..kept.size { order.count_of(each) == Int(is_placed[each]) }
+
+    // A node is placed or waiting, just once, from when its parent is placed.
+    invariant every each, parent in kept {
+      Int(is_placed[each]) + stack.count_of(each)
+        == Int(if parent is some(above) { is_placed[above] })
     }
 
-    invariant every waiting in stack {
-      waiting.node < parents.size
-        and if waiting.parent is some(above) { parents[waiting.node] == above and is_placed[above] }
+    invariant every each, place in places {
+      if is_placed[each] {
+        place.parent == kept[each] and is_well_placed(places, each)
+      } else {
+        place.parent is none and place.top == each and place.depth == 0
+      }
     }
 
-    invariant every node, place in places {
-      is_well_placed(places, node)
-        and if place.parent is some(above) {
-          parents[node] == above and is_placed[above] and is_placed[node]
-        }
-    }
-
-    if is_placed[visit.node] { continue }
-    if visit.parent is some(parent) {
+    if kept[node] is some(parent) {
       above = places[parent]
-      places[visit.node] = Place { parent, top: above.top, depth: above.depth + 1 }
+      places[node] = Place { parent, top: above.top, depth: above.depth + 1 }
     }
 
-    is_placed[visit.node] = true
-    order.push(visit.node)
-    stack.append(named_children[visit.node].reversed()
-      .map(node => Visit { node, parent: visit.node }))
+    spec is_placed[node] = true
+    order.push(node)
+    stack.append(children[node].reversed())
   }
 
-  children = children_of(places.map(place => place.parent))
+  proof every_node_is_below_a_top(kept, parents, is_placed)
   Forest { places, children, order }
 }
 
-// Returns the stack that the walk starts with, which has every node. The ones that have no parent
-// or are on a loop come off first, and all the others are found below one of those.
-fn first_visits(parents: [Size?]) -> List<Visit> {
-  claim every visit in result { visit.node < parents.size and visit.parent is none }
-  claim every node in 0..parents.size {
-    any visit in result { visit.node == node }
+fn tops_of(parents: [Size?]) -> List<Size> {
+  claim every node in result { node < parents.size }
+  claim every node, parent in parents { result.count_of(node) == Int(parent is none) }
+
+  var tops = List<Size>()
+  for node, parent in parents {
+    if parent is none { tops.push(node) }
   }
 
-  is_looping = on_loops(parents)
-  visits = List.filled_by(parents.size, node => Visit { node, parent: none })
-  visits.sorted_by(visit => (parents[visit.node] is none or is_looping[visit.node], -visit.node))
+  tops
 }
 
 fn children_of(parents: [Size?]) -> List<List<Size>> {

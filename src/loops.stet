@@ -25,6 +25,57 @@ pub spec fn is_on_a_loop(parents: [Size?], node: Size) -> Bool {
   any nodes: List<Size> { is_loop(parents, nodes) and nodes.has(node) }
 }
 
+pub spec fn is_lowest_on_a_loop(parents: [Size?], node: Size) -> Bool {
+  any nodes: List<Size> {
+    is_loop(parents, nodes) and nodes.has(node) and every other in nodes { node <= other }
+  }
+}
+
+// Each node of `kept` has the parent that it names, except that the lowest on each loop has none.
+pub spec fn is_cut(kept: [Size?], parents: [Size?]) -> Bool {
+  kept.size == parents.size and every node, parent in parents {
+    if Size.of(node) is some(n) and is_lowest_on_a_loop(parents, n) {
+      kept[node] is none
+    } else {
+      kept[node] == parent
+    }
+  }
+}
+
+pub fn cut_loops(parents: [Size?]) -> List<Size?> {
+  require every parent in parents {
+    if parent is some(above) { above < parents.size }
+  }
+
+  claim is_cut(result, parents)
+
+  var kept = copy parents
+  loops = find_loops(parents)
+  for at, nodes in loops {
+    invariant kept.size == parents.size
+    invariant every node, parent in kept {
+      parent == parents[node] or (parent is none and is_lowest_on_a_loop(parents, node))
+    }
+
+    invariant every done in loops[..at] {
+      every node in done {
+        if is_lowest_on_a_loop(parents, node) { kept[node] is none }
+      }
+    }
+
+    lowest = nodes.min() else panic("a loop has a node")
+    prove every node in nodes {
+      if is_lowest_on_a_loop(parents, node) { node == lowest }
+    } by {
+      lowest_is_lowest_on_every_loop(parents, nodes, node)
+    }
+
+    kept[lowest] = none
+  }
+
+  kept
+}
+
 // Says for each node whether following its parents leads back to it.
 pub fn on_loops(parents: [Size?]) -> List<Bool> {
   require every parent in parents {
@@ -159,6 +210,60 @@ proof fn climb_never_returns(
     if nodes.find(path[at]) is some(here) {
       prove is_ahead[nodes[if here + 1 < nodes.size { here + 1 } else { 0 }]]
       loop_is_all_marked(parents, is_ahead, nodes)
+    }
+  }
+}
+
+proof fn lowest_is_lowest_on_every_loop(parents: [Size?], nodes: [Size], lowest: Size) {
+  require is_loop(parents, nodes), nodes.has(lowest), is_lowest_on_a_loop(parents, lowest)
+  claim every node in nodes { lowest <= node }
+
+  prove every others: List<Size> {
+    if is_loop(parents, others) and others.has(lowest) {
+      every node in nodes { others.has(node) }
+    }
+  } by {
+    is_other = range_list(0, parents.size).map(node => others.any(other => other == node))
+    prove is_closed(parents, is_other)
+    prove is_other[lowest]
+    loop_is_all_marked(parents, is_other, nodes)
+  }
+}
+
+// Once the loops are cut, every node is below a top. So if the tops are marked, and so is each
+// child of a marked node, then all are.
+pub proof fn every_node_is_below_a_top(kept: [Size?], parents: [Size?], is_marked: [Bool]) {
+  require is_cut(kept, parents), is_marked.size == kept.size, are_in_range(kept)
+  require every node, parent in kept {
+    is_marked[node] or (parent is some(above) and not is_marked[above])
+  }
+
+  claim every node in 0..kept.size { is_marked[node] }
+
+  if is_marked.find(false) is some(node) { climb_is_not_endless(kept, parents, is_marked, [node]) }
+}
+
+// A path of unmarked nodes could always be made longer, until it went round a loop that wasn't cut.
+proof fn climb_is_not_endless(kept: [Size?], parents: [Size?], is_marked: [Bool], path: [Size]) {
+  decreases kept.size - path.size
+  require is_cut(kept, parents), is_marked.size == kept.size, are_in_range(kept)
+  require path.size > 0,
+    path.size <= kept.size,
+    is_path(parents, path),
+    path.all_distinct(node => node)
+  require every node in path { not is_marked[node] }
+  claim any node, parent in kept {
+    not is_marked[node] and if parent is some(above) { is_marked[above] }
+  }
+
+  if kept[path[path.size - 1]] is some(next) and not is_marked[next] {
+    if path.find(next) is some(first) {
+      nodes = path[first..]
+      prove is_loop(parents, nodes)
+      if nodes.min() is some(lowest) { prove is_lowest_on_a_loop(parents, lowest) }
+    } else {
+      pigeonhole_in_range(path + [next], node => node, 0, kept.size)
+      climb_is_not_endless(kept, parents, is_marked, path + [next])
     }
   }
 }
