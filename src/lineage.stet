@@ -1,5 +1,6 @@
 // What one request's records say about who called whom, before anything is guessed.
 import ./forest { Forest }
+import ./loops { is_cut }
 import ./span { Span }
 
 // A span's node in the forest is its position in `spans`.
@@ -9,34 +10,67 @@ pub type Lineage {
   pub readonly orphans: Map<Text, List<Size>>,  // The spans that name each lost parent.
 }
   claim @forest.places.size == @spans.size
-  // The spans are in order of their starts.
+  claim @spans.all_distinct(span => span.id)
+  // The spans are in order of their starts. Those that tie are longest first, and then by their
+  // ids.
   claim every later, span in @spans {
-    every earlier in 0..later { @spans[earlier].time.start <= span.time.start }
+    every earlier in 0..later { is_listed_before(@spans[earlier], span) }
   }
   // A span is only below the parent that it names.
   claim every node, place in @forest.places {
     if place.parent is some(above) { @spans[node].parent == @spans[above].id }
   }
+  // It's always below that parent if it was recorded, unless it's the first span on a loop.
+  claim is_cut(@forest.places.map(place => place.parent), recorded_parents(@spans))
   // An orphan names a parent that no span is the record of.
   claim every id, nodes in @orphans {
     nodes.size > 0
       and not @spans.any(span => span.id == id)
       and nodes.all(node => node < @spans.size and @spans[node].parent == id)
   }
+  // Every span that names such a parent is an orphan.
+  claim every node, span in @spans {
+    if span.parent is some(id) and not @spans.any(other => other.id == id) {
+      @orphans.get(id) is some(nodes) and nodes.has(node)
+    }
+  }
+
+spec fn is_listed_before(a: Span, b: Span) -> Bool {
+  if a.time.start != b.time.start { return a.time.start < b.time.start }
+  if a.time.end != b.time.end { return a.time.end > b.time.end }
+  a.id <= b.id
+}
+
+// For each span, the position of the one that it names as its parent.
+pub spec fn recorded_parents(spans: [Span]) -> [Size?] {
+  spans.map(span => position_of(spans, span.parent))
+}
+
+spec fn position_of(spans: [Span], id: Text?) -> Size? {
+  Size.of(try spans.find_where(span => span.id == id))
+}
 
 pub fn Lineage.new(take spans: List<Span>) -> Lineage {
+  proved require spans.all_distinct(span => span.id)
   claim is_permutation(result.spans, old spans)
 
   // The id breaks ties, so that nothing depends on the order of the input.
   spans.sort_by(span => (span.time.start, -span.time.end, span.id[..]))
   nodes = nodes_by_id(spans)
   parents = spans.map(span => if span.parent is some(id) { nodes.get(id) } else { none })
+  prove parents == recorded_parents(spans)
   var orphans = Map<Text, List<Size>>()
   for node, span in spans {
     invariant every id, found in orphans {
       found.size > 0
         and not nodes.has(id)
         and found.all(orphan => orphan < spans.size and spans[orphan].parent == id)
+    }
+
+    invariant every done in 0..node {
+      if spans[done].parent is some(id) and not nodes.has(id) {
+        orphans.get(id) is some(found) and found.has(done)
+      }
     }
 
     if span.parent is some(id) and not nodes.has(id) { orphans.get_or_insert(id, []).push(node) }

@@ -41,6 +41,7 @@ pub spec fn may_link(lineage: Lineage, placeholders: [Placeholder], node: Int, a
 // The spans have to be one request's, each with an id of its own.
 pub fn Tree.new(take spans: List<Span>) -> Tree {
   require spans.size > 0
+  proved require spans.all_distinct(span => span.id)
 
   // With the forest's claims, this says that a walk of the tree meets each span once.
   claim is_permutation(result.lineage.spans, old spans)
