@@ -1,6 +1,6 @@
 // Decides whether the orphans of a lost parent can be given another one.
 import ./lineage { Lineage }
-import ./loops { on_loops }
+import ./loops { is_on_a_loop, on_loops }
 import ./span { Span }
 
 pub table Refusal | reason: Str {
@@ -31,15 +31,84 @@ pub spec fn is_only_candidate(lineage: Lineage, parent: Int, orphan: Int) -> Boo
   }
 }
 
-pub spec fn is_justified(lineage: Lineage, family: Family) -> Bool {
-  lineage.orphans.get(family.lost_id) == family.orphans
-    and if family.verdict is :adopted(parent) {
-      every orphan in family.orphans { is_only_candidate(lineage, parent, orphan) }
+// The span that's the only candidate for each of the orphans, if there's one.
+pub spec fn sole_candidate(lineage: Lineage, orphans: [Size]) -> Size? {
+  opaque
+
+  claim every parent: Size {
+    if orphans.size > 0 {
+      (result == parent) == every orphan in orphans { is_only_candidate(lineage, parent, orphan) }
     }
+  }
+
+  found = range_list(0, lineage.spans.size)
+    .find_where(parent => orphans.all(orphan => is_only_candidate(lineage, parent, orphan)))
+  Size.of(try found)
+}
+
+// The parent that each span would have if all orphans were adopted by their sole candidates.
+pub spec fn proposed_parents(lineage: Lineage) -> [Size?] {
+  range_list(0, lineage.spans.size).map(node => proposed_parent(lineage, node))
+}
+
+spec fn proposed_parent(lineage: Lineage, node: Int) -> Size? {
+  id = try (try lineage.spans.get(node)).parent
+  if lineage.orphans.get(id) is some(orphans) { return sole_candidate(lineage, orphans) }
+  (try lineage.forest.places.get(node)).parent
+}
+
+pub spec fn would_make_a_loop(lineage: Lineage, orphans: [Size]) -> Bool {
+  any orphan in orphans { is_on_a_loop(proposed_parents(lineage), orphan) }
+}
+
+// The orphans of one lost parent are adopted by their sole candidate, unless that makes a loop.
+pub spec fn adopter(lineage: Lineage, orphans: [Size]) -> Size? {
+  if would_make_a_loop(lineage, orphans) { none } else { sole_candidate(lineage, orphans) }
+}
+
+// What the user is told about these orphans is so.
+pub spec fn is_true_of(refusal: Refusal, lineage: Lineage, orphans: [Size]) -> Bool {
+  match refusal {
+    :not_enclosed => every parent in 0..lineage.spans.size {
+      any orphan in orphans { not is_plausible_and_encloses(lineage, parent, orphan) }
+    }
+    :ambiguous => any orphan in orphans { has_two_candidates(lineage, orphan) }
+    :would_loop => would_make_a_loop(lineage, orphans)
+  }
+}
+
+spec fn has_two_candidates(lineage: Lineage, orphan: Int) -> Bool {
+  any second in 0..lineage.spans.size {
+    is_plausible_and_encloses(lineage, second, orphan)
+      and any first in 0..second { is_plausible_and_encloses(lineage, first, orphan) }
+  }
+}
+
+pub spec fn is_justified(lineage: Lineage, family: Family) -> Bool {
+  lineage.orphans.get(family.lost_id) == family.orphans and match family.verdict {
+    :adopted(parent) => adopter(lineage, family.orphans) == parent
+      and every orphan in family.orphans { is_only_candidate(lineage, parent, orphan) }
+    :refused(refusal) =>
+      adopter(lineage, family.orphans) is none and is_true_of(refusal, lineage, family.orphans)
+  }
+}
+
+// Each lost parent has one family, with all of its orphans.
+pub spec fn lists_families(families: [Family], lineage: Lineage) -> Bool {
+  families.all_distinct(family => family.lost_id)
+    and every family in families { lineage.orphans.get(family.lost_id) == family.orphans }
+    and every lost_id, _ in lineage.orphans {
+      any family in families { family.lost_id == lost_id }
+    }
+}
+
+spec fn Verdict.parent(self) -> Size? {
+  if self is :adopted(parent) { parent } else { none }
 }
 
 // Each family is judged on the records alone, so that no guess rests on another.
 pub fn judge_families(lineage: Lineage) -> List<Family> {
+  claim lists_families(result, lineage)
   claim every family in result { is_justified(lineage, family) }
 
   skips = skip_table(lineage.spans)
@@ -58,8 +127,24 @@ pub fn judge_families(lineage: Lineage) -> List<Family> {
 }
 
 fn parents_if_adopted(lineage: Lineage, families: [Family]) -> List<Size?> {
+  proved require lists_families(families, lineage)
+  proved require every family in families {
+    family.verdict.parent() == sole_candidate(lineage, family.orphans)
+  }
+
+  claim result == proposed_parents(lineage)
+
   var parents = lineage.forest.parents()
-  for family in families {
+  for at, family in families {
+    invariant parents.size == lineage.spans.size
+    invariant every node, parent in parents {
+      parent == proposed_parent(lineage, node) or parent == lineage.forest.places[node].parent
+    }
+
+    invariant every done in families[..at] {
+      every orphan in done.orphans { parents[orphan] == proposed_parent(lineage, orphan) }
+    }
+
     :adopted(parent) = family.verdict else continue
     for orphan in family.orphans { parents[orphan] = parent }
   }
@@ -77,6 +162,9 @@ fn judge(lineage: Lineage, skips: [Size], orphans: [Size]) -> Verdict {
       == every orphan in orphans { is_only_candidate(lineage, parent, orphan) }
   }
 
+  claim result.parent() == sole_candidate(lineage, orphans)
+  claim if result is :refused(refusal) { is_true_of(refusal, lineage, orphans) }
+
   first = judge_one(lineage, skips, orphans[0])
   if first is :refused(_) { return first }
   for orphan in orphans[1..] {
@@ -93,6 +181,10 @@ fn judge_one(lineage: Lineage, skips: [Size], orphan: Size) -> Verdict {
   proved require is_skip_table(skips, lineage.spans, lineage.spans.size)
   claim every parent: Size {
     (result == :adopted(parent)) == is_only_candidate(lineage, parent, orphan)
+  }
+
+  claim if result is :refused(refusal) {
+    is_true_of(refusal, lineage, [orphan]) and refusal != :would_loop
   }
 
   child = lineage.spans[orphan]
