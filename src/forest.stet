@@ -1,6 +1,6 @@
 // Arranges numbered nodes into trees, given the parent that each one names. Nothing here recurses,
 // so a tree can be as deep as the input makes it.
-import ./loops { cut_loops, every_node_is_below_a_top, is_cut }
+import ./loops { cut_loops, every_node_is_below_a_top, is_cut, is_loop }
 
 // Where a node is. `top` is the node with no parent that it's below, or else the node itself.
 pub data Place { parent: Size?, top: Size, depth: Size }
@@ -61,6 +61,16 @@ proof fn ancestors_are_shallower(forest: Forest, node: Size, steps: Int) {
 
   if steps > 0 and forest.places[node].parent is some(parent) {
     ancestors_are_shallower(forest, parent, steps - 1)
+  }
+}
+
+pub proof fn forest_has_no_loop(forest: Forest, nodes: [Size]) {
+  claim not is_loop(forest.places.map(place => place.parent), nodes)
+
+  if is_loop(forest.places.map(place => place.parent), nodes) {
+    prove every at in 0..nodes.size {
+      forest.places[nodes[at]].depth == forest.places[nodes[0]].depth - at
+    }
   }
 }
 

@@ -16,9 +16,16 @@ pub fn Interval.encloses(self, other: Interval) -> Bool {
   @start <= other.start and other.end <= @end
 }
 
+pub spec fn is_hull(whole: Interval, parts: [Interval]) -> Bool {
+  parts.all(part => whole.start <= part.start and part.end <= whole.end)
+    and parts.any(part => part.start == whole.start)
+    and parts.any(part => part.end == whole.end)
+}
+
 // Returns the shortest interval that encloses them all.
 pub fn hull(intervals: [Interval]) -> Interval {
   require intervals.size > 0
+  claim is_hull(result, intervals)
 
   var whole = intervals[0]
   for each in intervals {

@@ -1,9 +1,12 @@
 // One request's call tree.
-import ./adoption { Refusal, is_only_candidate, judge_families }
-import ./forest { Forest }
-import ./interval { Interval, hull }
+import ./adoption {
+  Refusal, adopter, is_only_candidate, is_true_of, judge_families, proposed_parents,
+}
+import ./forest { Forest, forest_has_no_loop }
+import ./interval { Interval, hull, is_hull }
 import ./kind { Kind }
-import ./lineage { Lineage }
+import ./lineage { Lineage, recorded_parents }
+import ./loops { is_loop, is_on_a_loop }
 import ./own_time { idle_count, own_time }
 import ./span { Span }
 
@@ -21,6 +24,37 @@ pub type Tree {
   claim every node, place in @forest.places {
     if place.parent is some(above) { may_link(@lineage, @placeholders, node, above) }
   }
+  claim every node in 0..@lineage.spans.size {
+    is_right_parent(@lineage, @placeholders, node, @forest.places[node].parent)
+  }
+  claim every placeholder in @placeholders { is_needed(@lineage, placeholder) }
+  claim @placeholders.all_distinct(placeholder => placeholder.id)
+
+// An orphan goes below the span that adopts it, or if none does, below its parent's placeholder.
+// Any other span stays where the records put it.
+pub spec fn is_right_parent(
+  lineage: Lineage,
+  placeholders: [Placeholder],
+  node: Int,
+  parent: Size?,
+) -> Bool {
+  span = lineage.spans.get(node) else return false
+  named = span.parent else return parent is none
+  orphans = lineage.orphans.get(named) else return parent == lineage.forest.places[node].parent
+  if adopter(lineage, orphans) is some(chosen) { return parent == chosen }
+  parent is some(above)
+    and placeholders.get(above - lineage.spans.size) is some(lost)
+    and lost.id == named
+}
+
+// It stands for a parent that was lost and whose orphans aren't adopted. It gives a true reason for
+// that, and covers just their times.
+pub spec fn is_needed(lineage: Lineage, placeholder: Placeholder) -> Bool {
+  orphans = lineage.orphans.get(placeholder.id) else return false
+  adopter(lineage, orphans) is none
+    and is_true_of(placeholder.refusal, lineage, orphans)
+    and is_hull(placeholder.time, orphans.map(orphan => lineage.spans[orphan].time))
+}
 
 // A span may only go below the parent that it names, or that parent's placeholder. An orphan may
 // also go below the only plausible parent that encloses it.
@@ -49,12 +83,32 @@ pub fn Tree.new(take spans: List<Span>) -> Tree {
   lineage = Lineage(spans)
   var parents = lineage.forest.parents()
   var placeholders = List<Placeholder>()
-  for family in judge_families(lineage) {
+  families = judge_families(lineage)
+  for at, family in families {
     invariant parents.size == lineage.spans.size + placeholders.size
     invariant every node, parent in parents {
       if parent is some(above) { may_link(lineage, placeholders, node, above) }
     }
 
+    invariant every placeholder in placeholders {
+      is_needed(lineage, placeholder)
+        and any done in families[..at] { done.lost_id == placeholder.id }
+    }
+
+    invariant placeholders.all_distinct(placeholder => placeholder.id)
+    invariant every node, span in lineage.spans {
+      parents[node] == lineage.forest.places[node].parent
+        or (span.parent is some(id) and lineage.orphans.has(id))
+    }
+
+    invariant every done in 0..at {
+      every orphan in families[done].orphans {
+        is_right_parent(lineage, placeholders, orphan, parents[orphan])
+      }
+    }
+
+    spec earlier = placeholders
+    spec before = parents
     new_parent: Size = match family.verdict {
       :adopted(parent) => parent
       :refused(refusal) => {
@@ -65,10 +119,77 @@ pub fn Tree.new(take spans: List<Span>) -> Tree {
       }
     }
 
+    prove every orphan in family.orphans {
+      is_right_parent(lineage, placeholders, orphan, new_parent)
+    }
+
+    prove every node in 0..lineage.spans.size {
+      if is_right_parent(lineage, earlier, node, before[node]) {
+        is_right_parent(lineage, placeholders, node, before[node])
+      }
+    }
+
     for orphan in family.orphans { parents[orphan] = new_parent }
+    prove every node in 0..lineage.spans.size {
+      parents[node] == if family.orphans.has(node) { new_parent } else { before[node] }
+    }
+
+    prove every node in 0..lineage.spans.size {
+      if family.orphans.has(node) or is_right_parent(lineage, earlier, node, before[node]) {
+        is_right_parent(lineage, placeholders, node, parents[node])
+      }
+    }
   }
 
+  prove every node in 0..lineage.spans.size {
+    is_right_parent(lineage, placeholders, node, parents[node])
+  }
+
+  proof adoption_makes_no_loop(lineage, placeholders, parents)
   Tree { lineage, placeholders, forest: Forest(parents) }
+}
+
+// So the tree's forest has nothing to cut, and keeps every parent that it's given.
+proof fn adoption_makes_no_loop(lineage: Lineage, placeholders: [Placeholder], parents: [Size?]) {
+  require parents.size >= lineage.spans.size
+  require every node, parent in parents {
+    if node < lineage.spans.size {
+      is_right_parent(lineage, placeholders, node, parent)
+    } else {
+      parent is none
+    }
+  }
+
+  claim every nodes: List<Size> { not is_loop(parents, nodes) }
+
+  prove every nodes: List<Size> { not is_loop(parents, nodes) } by {
+    if is_loop(parents, nodes) {
+      prove every at in 0..nodes.size {
+        nodes[at] < lineage.spans.size
+          and parents[nodes[at]] is some(above)
+          and above < lineage.spans.size
+      } by {
+        next = if at + 1 < nodes.size { at + 1 } else { 0 }
+        after = if next + 1 < nodes.size { next + 1 } else { 0 }
+        prove parents[nodes[at]] == nodes[next]
+        prove parents[nodes[next]] == nodes[after]
+      }
+
+      // An orphan on it would have been refused, so it's a loop of the lineage's own forest.
+      prove every node in nodes { parents[node] == proposed_parents(lineage)[node] }
+      prove is_loop(proposed_parents(lineage), nodes)
+      prove every node in nodes { is_on_a_loop(proposed_parents(lineage), node) }
+      prove every node in nodes { parents[node] == lineage.forest.places[node].parent }
+      forest_has_no_loop(lineage.forest, nodes)
+    }
+  }
+}
+
+// A span that names a parent never looks like a root, unless the records themselves have a loop.
+pub proof fn only_a_loop_leaves_a_span_at_the_top(tree: Tree, node: Size) {
+  require node < tree.lineage.spans.size, tree.lineage.spans[node].parent is not none
+  claim tree.forest.places[node].parent is not none
+    or is_on_a_loop(recorded_parents(tree.lineage.spans), node)
 }
 
 pub type Node = recorded(read Span) | lost(read Placeholder)
