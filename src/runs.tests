@@ -57,6 +57,11 @@ test "a lost parent's calls can be a run, and batching saves all but the slowest
   expect run.parent == 3 and run.time_in_calls() == 22_000 and run.saving() == 8000
 }
 
+test "an adopted orphan can complete a run" {
+  spans = [sample("a", "", 0, 9), sample("b", "a", 0, 1, "get"), sample("c", "x", 2, 3, "get")]
+  expect find_runs(Tree(spans), 2).map(run => run.calls.map(call => call.node)) == [[1, 2]]
+}
+
 type Brief = Int where 0 <= it <= 2
 
 test "the runs are those that a slow model finds" (drawn: List<(Bool, Tick, Brief)>) {
@@ -80,4 +85,28 @@ test "the runs are those that a slow model finds" (drawn: List<(Bool, Tick, Brie
   }
 
   expect runs_among(calls, 2).sorted() == expected.sorted()
+}
+
+type Caller = root | inner | lost
+
+test "each parent has the runs that its calls would make alone, in the tree's order" (
+  drawn: List<(Caller, Tick, Brief)>,
+) {
+  // The calls of the lost parent are adopted by the root, unless `inner` encloses one too.
+  var spans: List<Span> = [sample("root", "", -1, 100), sample("inner", "root", 0, 3, "load")]
+  for id, (caller, start, length) in drawn {
+    spans.push(sample("{id}", caller.name, start, start + length, "get {id}"))
+  }
+
+  tree = Tree(spans)
+  var expected = List<(Size, List<Interval>)>()
+  for parent in tree.forest.order {
+    calls = tree.forest.children[parent]
+      .map(node => tree.lineage.spans[node])
+      .filter(span => span.id != "inner")
+    alone = Tree(calls.map(span => Span { ..span, parent: "root" }) + [spans[0]])
+    for run in find_runs(alone, 2) { expected.push((parent, run.calls.map(call => call.time))) }
+  }
+
+  expect find_runs(tree, 2).map(run => (run.parent, run.calls.map(call => call.time))) == expected
 }

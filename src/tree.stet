@@ -213,7 +213,15 @@ pub fn Tree.time(self, node: Size) -> Interval {
 }
 
 // Returns none for a placeholder.
-pub fn Tree.kind(self, node: Size) -> Kind? { Kind.of(try @lineage.spans.get(node)) }
+pub fn Tree.kind(self, node: Size) -> Kind? {
+  claim if @lineage.spans.get(node) is some(span) {
+    result == Kind.of(span)
+  } else {
+    result is none
+  }
+
+  Kind.of(try @lineage.spans.get(node))
+}
 
 pub fn Tree.child_times(self, node: Size) -> List<Interval> {
   // It has the time of every node that's directly below this one, and no others.
