@@ -35,9 +35,25 @@ pub data Group { trees: List<Tree> }
 
 // The group that took the most time in all comes first. Traces break ties.
 pub fn group_by_shape(take trees: List<Tree>) -> List<Group> {
+  // Every request is in exactly one group, and no group is empty.
+  claim every tree: Tree {
+    result.sum(group => group.trees.count_of(tree)) == (old trees).count_of(tree)
+  }
+
+  claim result.sum(group => group.trees.size) == (old trees).size
+  claim every group in result { group.trees.size > 0 }
+
   trees.sort_by(tree => (-tree.extent().length(), tree.trace()))
   var catalog = Catalog {}, groups = List<Group>(), positions = Map<List<ShapeId>, Size>()
-  for tree in take trees {
+  spec sorted = trees
+  for done, tree in take trees {
+    invariant every each: Tree {
+      groups.sum(group => group.trees.count_of(each)) == sorted[..done].count_of(each)
+    }
+
+    invariant groups.sum(group => group.trees.size) == done
+    invariant every group in groups { group.trees.size > 0 }
+
     at = positions.get_or_insert(catalog.classify(tree), groups.size)
     if at == groups.size { groups.push(Group { trees: [] }) }
     groups[at].trees.push(tree)
