@@ -1,25 +1,56 @@
 // Puts the whole report together: each shape's summary, followed by its waterfalls.
 import ./collection { Collection }
 import ./runs { MinRun, find_runs }
-import ./shapes { group_by_shape }
+import ./shapes { Group, group_by_shape }
 import ./summary { summary }
 import ./timeline { Fill }
 import ./tree { Tree }
-import ./waterfall { Style, waterfall }
+import ./waterfall as waterfalls { Style, waterfall }
 
 // `slowest` is how many waterfalls to print for each shape, or none for all of them.
 pub data Settings { min_run: MinRun, style: Style, slowest: Size? = none }
 
+// The tree has each of the request's spans once, and no others.
+spec fn is_tree_of(collection: Collection, trace: Text, tree: Tree) -> Bool {
+  collection.requests.get(trace) is some(spans)
+    and is_permutation(tree.lineage.spans, spans.entry_list().map(entry => entry.value))
+}
+
 // Passes the report to `add` a piece at a time.
 pub fn write_report<E>(collection: Collection, settings: Settings, add: fn([u8]) fails E) {
-  trees = collection.requests.map((_, spans) => Tree(spans.values()))
-  spans = trees.sum(tree => tree.lineage.spans.size).with_noun("span", "spans")
-  requests = trees.size.with_noun("request", "requests")
-  groups = group_by_shape(trees)
+  // Unless they're limited, there are as many waterfalls as requests, and each request has one.
+  claim if succeeds and settings.slowest is none {
+    waterfall.calls.size == collection.requests.size
+  } except [add]
+
+  claim if succeeds and settings.slowest is none {
+    every trace, _ in collection.requests {
+      any waterfall(tree, _, _) returned _ { is_tree_of(collection, trace, tree) }
+    }
+  } except [add]
+
+  // A waterfall is drawn with its own tree's runs.
+  claim before waterfall(tree, runs, _) { runs == find_runs(tree, settings.min_run) } except [add]
+
+  groups = group_requests(collection)
+  spans = collection.requests.map((_, each) => each.size).sum().with_noun("span", "spans")
+  requests = collection.requests.size.with_noun("request", "requests")
   add("{spans} in {requests} of {groups.size.with_noun("shape", "shapes")}\n")
   if not groups.is_empty() { add("{legend()}\n") }
 
   for at, group in groups {
+    invariant if settings.slowest is none {
+      waterfall.calls.size == groups[..at].sum(done => done.trees.size)
+    }
+
+    invariant if settings.slowest is none {
+      every done in groups[..at] {
+        every tree in done.trees {
+          any waterfall(drawn, _, _) returned _ { identical(drawn, tree) }
+        }
+      }
+    }
+
     runs = group.trees.map(tree => find_runs(tree, settings.min_run))
     add("\n{summary(at + 1, group.trees, runs)}")
     shown = group.trees.first_items(settings.slowest else group.trees.size)
@@ -30,6 +61,23 @@ pub fn write_report<E>(collection: Collection, settings: Settings, add: fn([u8])
       add("({hidden.with_noun("waterfall", "waterfalls")} not shown)\n")
     }
   }
+}
+
+fn group_requests(collection: Collection) -> List<Group> {
+  // The groups have a tree for each request, and no more trees than that.
+  claim result.sum(group => group.trees.size) == collection.requests.size
+  claim every trace, _ in collection.requests {
+    any group in result {
+      any tree in group.trees { is_tree_of(collection, trace, tree) }
+    }
+  }
+
+  trees = collection.requests.map((_, spans) => Tree(spans.values()))
+  prove every trace, _ in collection.requests {
+    any tree in trees { is_tree_of(collection, trace, tree) }
+  }
+
+  group_by_shape(trees)
 }
 
 fn legend() -> Text {

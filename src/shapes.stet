@@ -40,6 +40,12 @@ pub fn group_by_shape(take trees: List<Tree>) -> List<Group> {
     result.sum(group => group.trees.count_of(tree)) == (old trees).count_of(tree)
   }
 
+  claim every tree in old trees {
+    any group in result {
+      any each in group.trees { identical(each, tree) }
+    }
+  }
+
   claim result.sum(group => group.trees.size) == (old trees).size
   claim every group in result { group.trees.size > 0 }
 
@@ -60,5 +66,11 @@ pub fn group_by_shape(take trees: List<Tree>) -> List<Group> {
   }
 
   groups.sort_by(group => -group.trees.sum(tree => i128(tree.extent().length())))
+  prove every tree in old trees {
+    any group in groups { group.trees.count_of(tree) > 0 }
+  } by {
+    prove groups.sum(group => group.trees.count_of(tree)) > 0
+  }
+
   groups
 }
