@@ -1,6 +1,7 @@
 // The command: reads spans from files or standard input, and prints the report.
 import cli
 import io
+import json
 import printf
 import terminal
 import ./collection { Collection }
@@ -38,26 +39,55 @@ fn Reading.leave_out(edit self, warning: Str) {
 }
 
 // One damaged line shouldn't hide thousands of good ones, so it's reported and skipped.
+fn Reading.add_line(edit self, line: [u8], source: Str, line_number: Int, options: Options) {
+  claim @is_incomplete == (old @is_incomplete or complain called)
+
+  // There's a warning for a damaged line, and where one of two different records is dropped.
+  claim if not line.trim().is_empty() and input.parse_span(line, options.unit) fails json.Error(_) {
+    complain called
+  }
+
+  claim if not line.trim().is_empty() and input.parse_span(line, options.unit) returns record {
+    if options.request is none or options.request == record.trace {
+      earlier = (old @spans).find(record.trace, record.id)
+      @spans.find(record.trace, record.id) is some(kept)
+        and (complain called) == (earlier is not none and earlier != record)
+        and (kept == record or complain called)
+    }
+  }
+
+  // No span that's been read is dropped or changed without one.
+  claim every trace: Text, id: Text {
+    if (old @spans).find(trace, id) is some(span) {
+      @spans.find(trace, id) == span or complain called
+    }
+  }
+
+  if line.trim().is_empty() { return }
+  parsed = input.parse_span(line, options.unit) catch e {
+    return @leave_out("{source}:{line_number}: skipped: {e}")
+  }
+
+  if options.request is some(trace) and parsed.trace != trace { return }
+  if @spans.add(parsed) is :conflicts_with_earlier {
+    @leave_out(
+      "{source}:{line_number}: span {parsed.id} of request {parsed.trace} differs from an "
+        + "earlier record of it, and only the longest is kept"
+    )
+  }
+}
+
 fn Reading.add_lines(edit self, take reader: io.Reader, source: Str, options: Options) {
   var line_number = 0
   reader.each_line(line => {
     line_number += 1
-    if line.trim().is_empty() { return }
-    parsed = input.parse_span(line, options.unit) catch e {
-      return @leave_out("{source}:{line_number}: skipped: {e}")
-    }
-
-    if options.request is some(trace) and parsed.trace != trace { return }
-    if @spans.add(parsed) is :conflicts_with_earlier {
-      @leave_out(
-        "{source}:{line_number}: span {parsed.id} of request {parsed.trace} differs from an "
-          + "earlier record of it, and only the longest is kept"
-      )
-    }
+    @add_line(line, source, line_number, options)
   })
 }
 
 fn read_spans(options: Options) -> Reading {
+  claim if succeeds { result.is_incomplete == (complain called) }
+
   var reading = Reading {}
   if options.files.is_empty() { reading.add_lines(io.stdin(), "-", options) }
   for file in options.files {
@@ -68,6 +98,9 @@ fn read_spans(options: Options) -> Reading {
 }
 
 fn main() -> u8 {
+  // After a warning, the exit code is never 0.
+  claim if complain called { result != 0 }
+
   options = cli.read<Options>("spantree") catch e { return cli.report(e) }
   reading = read_spans(options) catch e { return io.report(2, "spantree: {e}") }
   if options.request is some(trace) and reading.spans.requests.is_empty() {

@@ -1,5 +1,7 @@
 // These tests run the real main on a simulated machine.
 import server/scenarios { CommandResult, run_command, start_command, write_file }
+import ./samples { Sketch }
+import ./span { Span }
 
 const web_spans = """
   \{"trace":"t1","id":"a","service":"web","name":"GET /cart","start":0,"end":100}
@@ -95,6 +97,48 @@ test "a copy is dropped silently, and a conflict with a warning" with scenarios 
       stderr: "spantree: db:1: span b of request t1 differs from an earlier record of it, "
         + "and only the longest is kept\n",
     }
+  })
+}
+
+// What a generated line holds, and whether it's in the first file or the second.
+type Line = record(Sketch) | blank | damaged
+type Lines = List<(Line, Bool)> where it.size <= 16
+
+fn line_of(span: Span) -> Text {
+  `{"trace":"t",`
+    + "\"id\":\"{span.id}\",\"parent\":\"{span.parent else ""}\","
+    + "\"service\":\"{span.service}\",\"name\":\"{span.name}\","
+    + "\"start\":{span.time.start},\"end\":{span.time.end}"
+    + `}`
+    + "\n"
+}
+
+test "no record is left out without a warning, whichever file it's in" (lines: Lines)
+    with scenarios {
+  var files: [Text; 2] = ["", ""], records = List<Span>()
+  for (line, is_second) in lines {
+    if line is :record(sketch) { records.push_unique(sketch.span()) }
+    files[Int(is_second)].add(match line {
+      :record(sketch) => line_of(sketch.span())
+      :blank => " \n"
+      :damaged => "\{\"trace\":\n"
+    })
+  }
+
+  damaged = lines.count(((line, _)) => line is :damaged)
+  by_id = records.group_by(span => span.id)
+  with_tool(() => {
+    write_file("first", files[0])
+    write_file("second", files[1])
+    result = run_command("first second --unit us")
+    expect result.stderr.count("skipped") == damaged
+    expect result.exit_code == if damaged > 0 or records.size > by_id.size { 1 } else { 0 }
+    for id, versions in by_id {
+      expect result.stderr.contains("span {id} of request t differs") == (versions.size > 1)
+    }
+
+    expect result.stdout.starts_with("{by_id.size} span")
+    expect run_command("second first --unit us").stdout == result.stdout
   })
 }
 
