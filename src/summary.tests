@@ -1,6 +1,6 @@
 import ./interval { Interval }
 import ./runs { find_runs }
-import ./samples { sample }
+import ./samples { Sketch, distinct_spans, sample }
 import ./span { Span }
 
 fn summarize(requests: [List<Span>]) -> Text {
@@ -25,6 +25,81 @@ test "a summary has the durations, the own times and the runs of all the request
       100 ms  up to 9 in a row  in 2 requests  get ?
 
     """
+}
+
+// Returns a request that makes three calls in a row of each name, each as long as it says.
+fn page(calls: [(Str, Int)]) -> List<Span> {
+  var spans = List<Span>(), now = 0
+  for (name, length) in calls {
+    for _ in 0..3 {
+      spans.push(sample("{spans.size}", "root", now, now + length, name))
+      now += length
+    }
+  }
+
+  spans + [sample("root", "", 0, now, "page")]
+}
+
+test "the largest own times and savings come first, names break ties, and own times stop at three" {
+  expect summarize([page([("add", 1), ("put", 5), ("get", 5), ("set", 21)])]) == """
+    === Shape 1: page
+    1 request, of 96 ms
+    Most own time:
+      63 ms  66%  set
+      15 ms  16%  get
+      15 ms  16%  put
+    Batching might save:
+      42 ms  up to 3 in a row  in 1 request  set
+      10 ms  up to 3 in a row  in 1 request  get
+      10 ms  up to 3 in a row  in 1 request  put
+       2 ms  up to 3 in a row  in 1 request  add
+
+    """
+}
+
+test "two runs of one kind in a request add up, and count as one request" {
+  second = page([("get", 5)])
+    .map(span => Span { ..span, id: "{span.id}b", parent: span.parent.map(id => "{id}b") })
+
+  expect summarize([page([("get", 2)]) + second])
+    .ends_with("Batching might save:\n  14 ms  up to 3 in a row  in 1 request  get\n")
+}
+
+test "the median of an odd number of requests is the middle one" {
+  expect summarize([cart(0, 90), cart(0, 20), cart(0, 10)]).lines()[1]
+    == "3 requests, median 20 ms, slowest 90 ms"
+}
+
+test "a shape is named after the first root of its slowest request, and not an earlier orphan" {
+  slowest: List<Span> = [sample("o", "x", 0, 1, "early"), sample("a", "", 5, 9, "page")]
+  expect summarize([slowest, [sample("a", "", 0, 1, "other")]]).lines()[0] == "=== Shape 1: page"
+}
+
+test "each line of own time is the total for its kind, and none that's left out is larger" (
+  first: Sketch,
+  others: List<List<Sketch>>,
+) {
+  trees = ([List<Sketch>()] + others).map(drawn => Tree(distinct_spans([first] + drawn)))
+  var totals = Map<Text, Int>()
+  for tree in trees {
+    for node, span in tree.lineage.spans {
+      totals.get_or_insert("{span.service}: {span.name}".trim_prefix(": "), 0) += tree.own_time(
+        node
+      )
+    }
+  }
+
+  whole = totals.values().sum()
+  largest = totals.values().filter(total => total > 0).sorted().reversed()
+  text = own_times(trees)
+  rows = text.lines().filter(line => line.starts_with(" "))
+  expect rows.size == min(largest.size, 3)
+  for at, row in rows {
+    words = row.words().list()
+    percent = (200 * largest[at] + whole) / (2 * whole)
+    expect words[..3].join(" ") == "{as_milliseconds(largest[at])} ms {percent}%"
+    expect totals.get(words[3..].join(" ")) == largest[at]
+  }
 }
 
 test "a request that takes no time has nothing to list" {
