@@ -101,3 +101,46 @@ test "each span has exactly one row" (first: Sketch, others: List<Sketch>) {
   drawn = draw(spans)
   for span in spans { expect drawn.count("{span.name} #{span.id}") == 1 }
 }
+
+// A row as a reader sees it, with its start, total, own and waiting times in microseconds.
+data Row { id: Text, depth: Int, times: List<Int?>, mark: Text }
+
+fn read_row(line: Str) -> Row {
+  [numbers, _, rest] = line.split('|').list() else panic("a row has one bar")
+  times = numbers.words()
+    .map(word => word.to_float().map(ms => (ms * 1000.0).round().to_int_clamped(0, 9999)))
+  operation = rest.char_list()[7..]
+  indent = operation.find_where(symbol => symbol is 'a'..='z' | '(') else panic("a row has a name")
+  mark = rest.words().first_where(word => word.starts_with("»")) else ""
+  Row { id: rest[rest.find_or_end('#') + 1..].first_bytes(1), depth: indent / 3, times, mark }
+}
+
+test "the rows read back as the tree, with each span's times and run" (
+  first: Sketch,
+  others: List<Sketch>,
+) {
+  // With fewer parents to choose from, there are often runs.
+  crowded = others.map(sketch => Sketch { ..sketch, parent: first.id, to: sketch.from })
+  tree = Tree(distinct_spans(each(others, crowded) + [first]))
+  runs = find_runs(tree, 2)
+  text = waterfall(tree, runs, Style { width: 10 })
+  rows = text.lines().filter(line => line.contains("|")).map(line => read_row(line))
+  expect rows.size == tree.forest.places.size
+
+  ids = tree.lineage.spans.map(span => span.id) + tree.placeholders.map(lost => lost.id)
+  origin = tree.lineage.spans.map(span => span.time.start).min() else panic("there's a span")
+  for node, id in ids {
+    at = rows.find_where(row => row.id == id) else panic("{id} has no row")
+    row = rows[at]
+    above = rows[..at].last_where(earlier => earlier.depth < row.depth)
+    expect above?.id == tree.forest.places[node].parent.map(parent => ids[parent])
+
+    time = tree.time(node)
+    own: Int? = if node < tree.lineage.spans.size { tree.own_time(node) } else { none }
+    expect row.times
+      == [time.start - origin, time.length(), own, own.map(spent => time.length() - spent)]
+
+    run = runs.find_where(run => run.calls.any(call => call.node == node))
+    expect row.mark == if run is some(number) { "»{number + 1}" } else { "" }
+  }
+}
