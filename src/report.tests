@@ -1,13 +1,13 @@
 import random
-import ./samples { Sketch }
+import ./samples { Sketch, in_request, sample }
 import ./span { Span }
 
-fn report_on(records: [Span]) -> List<u8> {
+fn report_on(records: [Span], slowest: Size? = none) -> List<u8> {
   var collection = Collection(), output = List<u8>()
   for record in records { _ = collection.add(record) }
   write_report(
     collection,
-    Settings { min_run: 2, style: Style { width: 10 } },
+    Settings { min_run: 2, style: Style { width: 10 }, slowest },
     piece => output.extend(piece),
   )
   output
@@ -21,6 +21,30 @@ fn records_of(drawn: [(Trace, Sketch)]) -> List<Span> {
 
 test "with no spans, the report says so" {
   expect report_on([]).utf8() == "0 spans in 0 requests of 0 shapes\n"
+}
+
+// Returns a request whose root makes some calls in a row.
+fn page(trace: Str, name: Str, calls: Int) -> List<Span> {
+  queries = List.filled_by(calls, n => sample("{n}", "root", n, n + 1, "get"))
+  in_request(trace, queries + [sample("root", "", 0, calls, name)])
+}
+
+test "shapes are numbered, and each has its slowest requests with their own runs" {
+  carts = [2, 5, 3, 4].flat_map(calls => page("c{calls}", "cart", calls))
+  text = report_on(page("p", "pay", 1) + carts, slowest: 2).utf8_lossy()
+  outline =
+    text.lines().filter(line => ["===", "Request", "»", "("].any(start => line.starts_with(start)))
+  expect text.lines()[0] == "20 spans in 5 requests of 2 shapes"
+  expect outline.join("\n") == """
+    === Shape 1: cart
+    Request c5: 5 ms, 6 spans
+    »1: 5 calls in a row took 5 ms, and one batch might save 4 ms: get
+    Request c4: 4 ms, 5 spans
+    »1: 4 calls in a row took 4 ms, and one batch might save 3 ms: get
+    (2 waterfalls not shown)
+    === Shape 2: pay
+    Request p: 1 ms, 2 spans
+    """
 }
 
 test "shuffling and repeating the records doesn't change the report" (

@@ -39,6 +39,7 @@ test "the id of a lost parent doesn't change a shape" {
 
 test "the costliest shape comes first, and within it the slowest request" {
   expect groups_of([page(["put"], 100), page(["get"], 50), page(["get"], 60)]) == ["2 1", "0"]
+  expect groups_of([page(["get"], 40), page(["get"], 50), page(["put"], 100)]) == ["2", "1 0"]
 }
 
 // Spells a shape out in full.

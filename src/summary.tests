@@ -65,6 +65,11 @@ test "two runs of one kind in a request add up, and count as one request" {
     .ends_with("Batching might save:\n  14 ms  up to 3 in a row  in 1 request  get\n")
 }
 
+test "the longest run may be in any request" {
+  expect summarize([cart(3, 100), cart(5, 90), cart(4, 80)])
+    .contains("up to 5 in a row  in 3 requests")
+}
+
 test "the median of an odd number of requests is the middle one" {
   expect summarize([cart(0, 90), cart(0, 20), cart(0, 10)]).lines()[1]
     == "3 requests, median 20 ms, slowest 90 ms"

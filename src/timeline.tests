@@ -7,6 +7,10 @@ test "a bar shows where a span worked and where it waited" {
   expect hundred.placeholder_bar(between(50, 80)) == "|     ···  |"
 }
 
+test "a cell shows waiting only if that took more than half of it" {
+  expect hundred.span_bar(between(0, 20), [between(5, 16)]) == "|█░        |"
+}
+
 test "calls that follow each other don't share a cell" {
   expect hundred.span_bar(between(0, 24), []) == "|██        |"
   expect hundred.span_bar(between(24, 50), []) == "|  ███     |"

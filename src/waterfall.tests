@@ -73,6 +73,21 @@ test "the calls of a run are marked, and the run is explained" {
     """
 }
 
+test "each run is explained under its own mark" {
+  puts = List.filled_by(3, n => sample("{n}", "a", 80 + n, 81 + n, "put"))
+  expect draw(page_with_a_run("get") + puts).ends_with("""
+    »1: 3 calls in a row took 70 ms, and one batch might save 40 ms: get ?
+    »2: 3 calls in a row took 3 ms, and one batch might save 2 ms: put
+
+    """)
+}
+
+test "a child is marked if it starts early or ends late, but not if it ties" {
+  (start, end, is_outside) = each((9, 20, true), (10, 21, true), (10, 20, false))
+  drawn = draw([sample("a", "", 10, 20), sample("b", "a", start, end)])
+  expect drawn.contains("#b  [runs outside its parent]") == is_outside
+}
+
 test "in color, only the calls of a run are yellow" {
   lines = draw(page_with_a_run("get"), has_color: true).lines().map(line => "{line}")
   expect lines.filter(line => line.starts_with("\u{1b}[33m")).map(line => line.last_bytes(6))
@@ -85,6 +100,11 @@ test "times have as many decimal places as the request needs" {
     == " 0.00  2,000.00  1,999.75     0.25  |██████████|       work #a"
 }
 
+test "times are counted from the request's start, which needs no decimal places itself" {
+  late = Span { ..sample("a", "", 0, 0), time: Interval { start: 7, end: 2007 } }
+  expect draw([late]).lines()[2].starts_with("    0      2    2        0  |")
+}
+
 test "a name can't add a row or control the terminal" {
   drawn = draw([Span { ..sample("a\n", "", 0, 1, "x\n\u{1b}[2J"), trace: "\u{1b}\n" }])
   expect drawn.lines().size == 3 and not drawn.contains("\u{1b}")
@@ -94,6 +114,7 @@ test "a name can't add a row or control the terminal" {
 test "indenting stops in a very deep tree" {
   chain = List.filled_by(100, n => sample("{n}", if n == 0 { "" } else { "{n - 1}" }, 0, 1))
   expect draw(chain).ends_with("|       " + " ".repeat(120) + "└─ (depth 99) work #99\n")
+  expect draw(chain).contains("└─ work #41\n") and draw(chain).contains("└─ (depth 42) work #42\n")
 }
 
 test "each span has exactly one row" (first: Sketch, others: List<Sketch>) {
