@@ -33,7 +33,9 @@ test "a timestamp may have any offset, and is rounded to a microsecond" {
   line = `{"trace":"t","id":"a","name":"get","start":"1970-01-01T01:00:01+01:00",`
     + `"end":"1970-01-01T00:00:01.0000015Z"}`
   expect parse_span(line, :ms).time == Interval { start: 1_000_000, end: 1_000_002 }
+  expect time_of_timestamp("1970-01-01T00:00:00.000001499Z") == 1
   expect time_of_timestamp("9999-12-31T23:59:59.999999999Z") == 253_402_300_800_000_000
+  expect time_of_timestamp("9999-12-31T23:59:59-01:00") is none
 }
 
 test "a number is rounded to the nearest microsecond" {
@@ -57,6 +59,8 @@ test "a line that isn't a span is refused with the reason" {
   expect problem(`{"trace":"t","id":"","name":"get","start":0,"end":1}`) == `"id": can't be empty`
   expect problem(`{"trace":"t","id":"a","name":"get","start":0}`) == `"end": is needed`
   expect problem(`{"trace":"t","id":"a","name":"get","start":2,"end":1}`)
+    == `"end": is before the start`
+  expect problem(`{"trace":"t","id":"a","name":"get","start":0.002,"end":0.001}`)
     == `"end": is before the start`
   expect problem(`{"trace":"t","id":"a","name":"get","start":"noon","end":1}`)
     == `"start": has to be a number or an RFC 3339 timestamp`

@@ -7,6 +7,8 @@ test "numbers, ids and quoted strings are values" {
   expect pattern_of("WHERE name = 'O''Brien' AND city = 'Köln'") == "WHERE name = ? AND city = ?"
 }
 
+test "a hex id has at least eight digits" { expect pattern_of("5f3a9c0 5f3a9c01") == "5f3a9c0 ?" }
+
 test "a list of values is one value" {
   list = each("1", "1, 2, 3", "'a','b'", "$1, $2", "?, ?")
   expect pattern_of("WHERE id IN ({list})") == "WHERE id IN (?)"

@@ -57,6 +57,12 @@ test "--slowest limits the waterfalls, but not the summary" with scenarios {
   })
 }
 
+test "bars have 40 columns unless --width says otherwise" with scenarios {
+  with_tool(() => {
+    expect run_command("web").stdout.contains("|{"█".repeat(40)}|")
+  })
+}
+
 test "--unit says what the times count" with scenarios {
   with_tool(() => {
     expect run_command("web --unit s").stdout.contains("Request t1: 100,000 ms")
@@ -74,6 +80,9 @@ test "--min-run sets the shortest run, and it's only in color on a terminal" wit
     expect piped.contains("»1: 2 calls in a row took 60 ms") and not piped.contains("\u{1b}")
     expect run_command("TERM=xterm web db more --min-run 2", has_terminal: true).stdout
       .contains("\u{1b}[33m")
+
+    plain = run_command("TERM=xterm NO_COLOR=1 web db more --min-run 2", has_terminal: true).stdout
+    expect plain.contains("»1") and not plain.contains("\u{1b}")
   })
 }
 
@@ -97,6 +106,15 @@ test "a copy is dropped silently, and a conflict with a warning" with scenarios 
       stderr: "spantree: db:1: span b of request t1 differs from an earlier record of it, "
         + "and only the longest is kept\n",
     }
+  })
+}
+
+test "an id can't add a line to the warnings or control the terminal" with scenarios {
+  with_tool(() => {
+    hostile = web_spans.replace(`"a"`, `"a\n\u001b"`)
+    expect run_command("", input: hostile + hostile.replace("100", "90")).stderr
+      == "spantree: -:2: span a\u{fffd}\u{fffd} of request t1 differs from an earlier record of it, "
+        + "and only the longest is kept\n"
   })
 }
 

@@ -30,5 +30,11 @@ expect_text err 'in:2: skipped'
 expect_exit 2 "$PROGRAM" missing
 expect_text err 'no such file or folder'
 
+# A report that can't be written isn't a success.
+if [ -c /dev/full ]; then
+  expect_exit 2 sh -c 'head -n 1 in | "$PROGRAM" > /dev/full'
+  expect_text err 'the output is incomplete'
+fi
+
 expect_exit 0 "$PROGRAM" --help
 expect_text out usage
