@@ -207,7 +207,7 @@ fn judge_one(lineage: Lineage, skips: [Size], orphan: Size) -> Verdict {
     if found is some(other) {
       // Each of these two keeps any other span from being the only candidate.
       prove is_plausible_and_encloses(lineage, other, orphan)
-      prove is_plausible_and_encloses(lineage, candidate, orphan)
+        and is_plausible_and_encloses(lineage, candidate, orphan)
       return :refused(:ambiguous)
     }
 

@@ -52,7 +52,6 @@ pub fn cut_loops(parents: [Size?]) -> List<Size?> {
   var kept = copy parents
   loops = find_loops(parents)
   for at, nodes in loops {
-    invariant kept.size == parents.size
     invariant every node, parent in kept {
       parent == parents[node] or (parent is none and is_lowest_on_a_loop(parents, node))
     }
@@ -88,7 +87,6 @@ pub fn on_loops(parents: [Size?]) -> List<Bool> {
   var is_looping = List.filled(parents.size, false)
   loops = find_loops(parents)
   for at, nodes in loops {
-    invariant is_looping.size == parents.size
     invariant every node, is_marked in is_looping {
       if is_marked { is_on_a_loop(parents, node) }
     }
@@ -116,9 +114,9 @@ fn find_loops(parents: [Size?]) -> List<List<Size>> {
 
   var loops = List<List<Size>>(), is_seen = List.filled(parents.size, false), path = List<Size>()
   for start in 0..parents.size {
-    invariant is_seen.size == parents.size and is_closed(parents, is_seen)
+    // Earlier climbs went all the way up, so nothing that they saw leads to this one's path.
+    invariant is_closed(parents, is_seen)
     invariant every node in 0..start { is_seen[node] }
-    invariant every found in loops { is_loop(parents, found) }
     invariant every node in 0..parents.size {
       if is_seen[node] and is_on_a_loop(parents, node) {
         any found in loops { found.has(node) }
@@ -132,7 +130,6 @@ fn find_loops(parents: [Size?]) -> List<List<Size>> {
       invariant is_seen.size == parents.size and is_path(parents, path)
       invariant next == if path.size > 0 { parents[path[path.size - 1]] } else { Size.of(start) }
       invariant path.size == 0 or path[0] == start
-      invariant path.all_distinct(each => each) and every each in path { not was_seen[each] }
       invariant every each in 0..parents.size {
         is_seen[each] == (was_seen[each] or path.has(each))
       }
@@ -167,9 +164,6 @@ proof fn loop_is_all_marked(parents: [Size?], is_marked: [Bool], nodes: [Size]) 
 
   if nodes.find_where(node => is_marked[node]) is some(at) {
     path_stays_marked(parents, is_marked, nodes, at, nodes.size - 1)
-    prove every to in 0..nodes.size { is_marked[nodes[to]] } by {
-      path_stays_marked(parents, is_marked, nodes, 0, to)
-    }
   }
 }
 
@@ -207,10 +201,7 @@ proof fn climb_never_returns(
   prove every nodes: List<Size> {
     if is_loop(parents, nodes) { not nodes.has(path[at]) }
   } by {
-    if nodes.find(path[at]) is some(here) {
-      prove is_ahead[nodes[if here + 1 < nodes.size { here + 1 } else { 0 }]]
-      loop_is_all_marked(parents, is_ahead, nodes)
-    }
+    if nodes.find(path[at]) is some(here) { loop_is_all_marked(parents, is_ahead, nodes) }
   }
 }
 
@@ -224,7 +215,6 @@ proof fn lowest_is_lowest_on_every_loop(parents: [Size?], nodes: [Size], lowest:
     }
   } by {
     is_other = range_list(0, parents.size).map(node => others.any(other => other == node))
-    prove is_closed(parents, is_other)
     prove is_other[lowest]
     loop_is_all_marked(parents, is_other, nodes)
   }

@@ -124,7 +124,6 @@ fn calls_below(tree: Tree, parent: Size) -> List<Call> {
   children = tree.forest.children[parent]
   var calls = List<Call>()
   for at, node in children {
-    invariant every call in calls { is_call_below(tree, parent, call) }
     invariant every child: Size { count_in(calls, child) == children[..at].count_of(child) }
 
     kind = tree.kind(node) else panic("a placeholder is nobody's child")

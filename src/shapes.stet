@@ -58,7 +58,6 @@ pub fn group_by_shape(take trees: List<Tree>) -> List<Group> {
     }
 
     invariant groups.sum(group => group.trees.size) == done
-    invariant every group in groups { group.trees.size > 0 }
 
     at = positions.get_or_insert(catalog.classify(tree), groups.size)
     if at == groups.size { groups.push(Group { trees: [] }) }
@@ -66,11 +65,6 @@ pub fn group_by_shape(take trees: List<Tree>) -> List<Group> {
   }
 
   groups.sort_by(group => -group.trees.sum(tree => i128(tree.extent().length())))
-  prove every tree in old trees {
-    any group in groups { group.trees.count_of(tree) > 0 }
-  } by {
-    prove groups.sum(group => group.trees.count_of(tree)) > 0
-  }
 
   groups
 }

@@ -168,16 +168,10 @@ proof fn adoption_makes_no_loop(lineage: Lineage, placeholders: [Placeholder], p
         nodes[at] < lineage.spans.size
           and parents[nodes[at]] is some(above)
           and above < lineage.spans.size
-      } by {
-        next = if at + 1 < nodes.size { at + 1 } else { 0 }
-        after = if next + 1 < nodes.size { next + 1 } else { 0 }
-        prove parents[nodes[at]] == nodes[next]
-        prove parents[nodes[next]] == nodes[after]
       }
 
       // An orphan on it would have been refused, so it's a loop of the lineage's own forest.
       prove every node in nodes { parents[node] == proposed_parents(lineage)[node] }
-      prove is_loop(proposed_parents(lineage), nodes)
       prove every node in nodes { is_on_a_loop(proposed_parents(lineage), node) }
       prove every node in nodes { parents[node] == lineage.forest.places[node].parent }
       forest_has_no_loop(lineage.forest, nodes)
