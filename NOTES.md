@@ -41,5 +41,8 @@
   time, and requests slowest first.
 - A summary lists the three kinds of call with the most own time. The percentages are of all the own
   time, which exceeds the requests' time if calls ran concurrently.
+- "Batching might save" lists every kind of call that has a run, the largest saving first. In both
+  lists, ties go by the service and then the name.
+- A cell of a bar shows waiting only if that took more than half of the span's time in the cell.
 - Times may be up to about 8,000 years either side of zero. Blank lines are ignored.
 - Control characters in the input are printed as U+FFFD. `NO_COLOR` turns color off.

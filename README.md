@@ -87,21 +87,54 @@ a file that can't be read, or a `--request` that isn't there.
 A million spans take about 5 seconds and 1 GB of memory.
 
 ## What's proved, and what's tested
-These are proved, for every call that returns:
-- Records are gathered with one span for each trace and id. Adding a record never loses another
-  span, and two records that disagree are always noticed.
-- A walk of a request's tree meets each span that it was built from exactly once.
-- No span is its own ancestor.
+The proofs are about calls that return, so they don't rule out a crash. They start from what the
+parser makes of a line, and stop at the tree and the runs that are handed over to be drawn.
+
+**Reading**
+- Records are gathered with one span for each trace and id, and adding one never loses another span.
+- Of two records that disagree, the longer is kept. Swapping two records that follow each other
+  doesn't change which spans are kept.
+- There's a warning for each line that the parser refuses, and whenever one of two different records
+  of a span is dropped, unless `--request` leaves both out. After a warning, the exit code isn't 0.
+
+That every line of every file is read, and that a warning reaches standard error, are only tested.
+
+**Trees**
+- A walk of a request's tree meets each of its spans exactly once, and no span is its own ancestor.
+- A span whose parent was recorded is below that parent. The one exception is the first span on a
+  loop of recorded parents, which is at the top level. A span that names no parent is there too.
+- The orphans of a lost parent are adopted exactly when one span is the only plausible parent that
+  encloses each of them, and adopting them makes no loop. Otherwise they're below its placeholder.
+- There's a placeholder only for a lost parent whose orphans weren't adopted, and only one. It
+  covers just their times, and the reason that it gives is true.
 - Own time is exactly the number of microseconds in a span when none of its children was running,
   so it's never negative.
-- A span is only ever below the parent that it names, that parent's placeholder, or, if that parent
-  was lost, the only plausible parent that encloses it.
-- The calls in a run are of one kind, there are enough of them, and each ends before the next starts
-  or just as it does.
 
-These are only tested, against slow models on generated input: that a recorded parent is always
-kept unless it's cut to break a loop (which also decides what's below a lost parent), that an orphan
-is adopted whenever it may be, that every run is found, and the grouping by shape. Generated input
-also tests that the printed report has one row for each span, and doesn't depend on the order of the
-input. Parsing, which names count as similar, the summaries and the drawing are tested by examples.
-A script runs 100,000 spans that are wide, deep, looping or all orphans.
+That the walk lists each span's descendants right after it, and siblings in order, is only tested.
+
+**Runs**
+- A run has enough calls. They're children of one parent, have their spans' own kinds and times, and
+  are of one kind. Each ends before the next starts, or just as it does.
+- No span is in two runs, or twice in one. No call in a run overlaps a similar sibling.
+
+That every run is found, and is as long as it can be, is only tested. So are which names count as
+one kind, and the estimate of the saving.
+
+**The report**
+- Every request is in exactly one group.
+- Without `--slowest`, one waterfall is drawn for each request, from a tree of just its spans.
+- Each waterfall is drawn with the runs of its own tree.
+
+That a group's requests have one shape, the order of groups and requests, and all the text that's
+printed are only tested.
+
+**The tests** compare parents, own times, runs, shapes and the summary's own times with slow models,
+on generated spans. They read generated waterfalls back, and check each row's times, parent and run.
+They also check that the printed report has one row for each span, and doesn't depend on the order
+of the records or on which file each is in. Parsing, similar names, the rest of a summary, the bars
+and the options are mostly tested by examples. A script runs 100,000 spans that are wide, deep,
+looping or all orphans.
+
+**Checked at run time:** that a span doesn't end before it starts, and that its times are in range.
+A line that breaks either is skipped with a warning. Indexes and arithmetic that the compiler can't
+prove safe stop the program if they go wrong.
