@@ -101,6 +101,11 @@ fn main() -> u8 {
   // After a warning, the exit code is never 0.
   claim if complain called { result != 0 }
 
+  // The report is on all that was read.
+  claim before write_report(collection, _, _) {
+    last read_spans returned reading and identical(collection, reading.spans)
+  }
+
   options = cli.read<Options>("spantree") catch e { return cli.report(e) }
   reading = read_spans(options) catch e { return io.report(2, "spantree: {e}") }
   if options.request is some(trace) and reading.spans.requests.is_empty() {
