@@ -4,6 +4,9 @@
 set -eu
 count=100000
 
+# A run needs about half a second of processor time, unless its work grows faster than its input.
+ulimit -t 8
+
 generate() {
   awk -v layout="$1" -v count=$count '
     function span(trace, id, parent, start, end) {
@@ -18,6 +21,7 @@ generate() {
         if (layout == "deep") span(0, n, "s" (n - 1), n, 2 * count - n)
         if (layout == "loop") span(0, n, "s" (n % (count - 1) + 1), n, n + 1)
         if (layout == "orphans") span(0, n, "lost" n, n, n + 1)
+        if (layout == "fan-out") span(0, n, "lost", 1, 1 + n)
       }
     }'
 }
@@ -39,3 +43,4 @@ check wide '99,999 calls in a row took 99,999 ms'
 check deep '(depth 99999) get 99999'
 check loop 'get 1 #s1  [cut from #s2 to break a loop]'
 check orphans 'get 99999 #s99999  [adopted: its parent #lost99999 was lost]'
+check fan-out 'get 99999 #s99999  [adopted: its parent #lost was lost]'
