@@ -1,7 +1,7 @@
 // Decides whether the orphans of a lost parent can be given another one.
 import ./lineage { Lineage }
 import ./loops { is_on_a_loop, on_loops }
-import ./span { Span }
+import ./shortlist { are_shortlists, qualifies, shortlists }
 
 pub table Refusal | reason: Str {
   not_enclosed    | "no plausible parent encloses all of its children"
@@ -111,11 +111,13 @@ pub fn judge_families(lineage: Lineage) -> List<Family> {
   claim lists_families(result, lineage)
   claim every family in result { is_justified(lineage, family) }
 
-  skips = skip_table(lineage.spans)
+  if lineage.orphans.is_empty() { return [] }
+
+  lists = shortlists(lineage)
   families = lineage.orphans.map((lost_id, orphans) => Family {
     lost_id,
     orphans,
-    verdict: judge(lineage, skips, orphans),
+    verdict: judge(lineage, lists, orphans),
   })
 
   // Two families can each be enclosed by the other, and then neither guess is better.
@@ -152,9 +154,9 @@ fn parents_if_adopted(lineage: Lineage, families: [Family]) -> List<Size?> {
   parents
 }
 
-fn judge(lineage: Lineage, skips: [Size], orphans: [Size]) -> Verdict {
+fn judge(lineage: Lineage, lists: [List<Size>], orphans: [Size]) -> Verdict {
   require orphans.size > 0
-  proved require is_skip_table(skips, lineage.spans, lineage.spans.size)
+  proved require lists.size == lineage.spans.size and are_shortlists(lineage, lists)
 
   // They're adopted by a span exactly when it's the only candidate for each of them.
   claim every parent: Size {
@@ -165,10 +167,10 @@ fn judge(lineage: Lineage, skips: [Size], orphans: [Size]) -> Verdict {
   claim result.parent() == sole_candidate(lineage, orphans)
   claim if result is :refused(refusal) { is_true_of(refusal, lineage, orphans) }
 
-  first = judge_one(lineage, skips, orphans[0])
+  first = judge_one(lineage, lists, orphans[0])
   if first is :refused(_) { return first }
   for orphan in orphans[1..] {
-    verdict = judge_one(lineage, skips, orphan)
+    verdict = judge_one(lineage, lists, orphan)
     if verdict is :refused(_) { return verdict }
     if verdict != first { return :refused(:not_enclosed) }
   }
@@ -176,9 +178,8 @@ fn judge(lineage: Lineage, skips: [Size], orphans: [Size]) -> Verdict {
   first
 }
 
-// Searches backward from the last span that starts early enough to enclose the orphan.
-fn judge_one(lineage: Lineage, skips: [Size], orphan: Size) -> Verdict {
-  proved require is_skip_table(skips, lineage.spans, lineage.spans.size)
+fn judge_one(lineage: Lineage, lists: [List<Size>], orphan: Size) -> Verdict {
+  proved require lists.size == lineage.spans.size and are_shortlists(lineage, lists)
   claim every parent: Size {
     (result == :adopted(parent)) == is_only_candidate(lineage, parent, orphan)
   }
@@ -188,53 +189,35 @@ fn judge_one(lineage: Lineage, skips: [Size], orphan: Size) -> Verdict {
   }
 
   child = lineage.spans[orphan]
-  var found: Size? = none
-  var remaining = lineage.spans.partition_point(span => span.time.start <= child.time.start)
-  while remaining > 0 {
-    invariant if found is some(parent) { remaining <= parent < lineage.spans.size }
-    invariant every seen in remaining..lineage.spans.size {
-      is_plausible_and_encloses(lineage, seen, orphan) == (found == seen)
-    }
+  started = lineage.spans.partition_point(span => span.time.start <= child.time.start)
+  candidates = lists[started - 1].filter(node => {
+    top = lineage.spans[lineage.forest.places[node].top]
+    top.parent != child.parent and child.time.end <= lineage.spans[node].time.end
+  })
 
-    candidate = remaining - 1
-    if lineage.spans[candidate].time.end < child.time.end {
-      remaining = skips[candidate]
-      continue
-    }
-
-    remaining = candidate
-    if lineage.spans[lineage.forest.places[candidate].top].parent == child.parent { continue }
-    if found is some(other) {
-      // Each of these two keeps any other span from being the only candidate.
-      prove is_plausible_and_encloses(lineage, other, orphan)
-        and is_plausible_and_encloses(lineage, candidate, orphan)
-      return :refused(:ambiguous)
-    }
-
-    found = candidate
+  prove every node in 0..lineage.spans.size {
+    is_plausible_and_encloses(lineage, node, orphan)
+      == (node < started and qualifies(lineage, node, child.parent, child.time.end))
   }
 
-  if found is some(parent) { :adopted(parent) } else { :refused(:not_enclosed) }
-}
-
-// Says of the first `count` spans that none in `skips[node]..node` ends later than span `node`. So
-// if that one ends too early to enclose an orphan, they all do.
-spec fn is_skip_table(skips: [Size], spans: [Span], count: Int) -> Bool {
-  skips.size == count and count <= spans.size and every node, from in skips {
-    from <= node and every skipped in from..node { spans[skipped].time.end <= spans[node].time.end }
-  }
-}
-
-fn skip_table(spans: [Span]) -> List<Size> {
-  claim is_skip_table(result, spans, spans.size)
-
-  var skips = List<Size>()
-  for node, span in spans {
-    var from: Size = node
-    while from > 0 and spans[from - 1].time.end <= span.time.end { from = skips[from - 1] }
-
-    skips.push(from)
+  prove candidates.size
+    == lists[started - 1].count(node => qualifies(lineage, node, child.parent, child.time.end))
+  prove every node in candidates { is_plausible_and_encloses(lineage, node, orphan) }
+  prove every node in 0..lineage.spans.size {
+    if is_plausible_and_encloses(lineage, node, orphan) {
+      candidates.has(node) or candidates.size >= 2
+    }
   }
 
-  skips
+  prove if candidates.size >= 2 {
+    candidates[0] != candidates[1]
+      and is_plausible_and_encloses(lineage, candidates[0], orphan)
+      and is_plausible_and_encloses(lineage, candidates[1], orphan)
+  }
+
+  match candidates {
+    [] => :refused(:not_enclosed)
+    [parent] => :adopted(parent)
+    else => :refused(:ambiguous)
+  }
 }

@@ -1,4 +1,5 @@
 import ./samples { sample }
+import ./span { Span }
 
 // Says what happens to each lost parent's children, as in "x:a y:ambiguous".
 fn verdicts(spans: [Span]) -> Text {

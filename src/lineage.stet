@@ -79,6 +79,12 @@ pub fn Lineage.new(take spans: List<Span>) -> Lineage {
   Lineage { spans, forest: Forest(parents), orphans }
 }
 
+// Two spans are related if their tops name the same parent, or both name none. So the spans that
+// are related to an orphan are those below its lost parent.
+pub fn Lineage.are_related(self, a: Size, b: Size) -> Bool {
+  @spans[@forest.places[a].top].parent == @spans[@forest.places[b].top].parent
+}
+
 fn nodes_by_id(spans: [Span]) -> Map<Text, Size> {
   claim every span in spans { result.has(span.id) }
   claim every id, node in result { node < spans.size and spans[node].id == id }
