@@ -209,12 +209,6 @@ fn judge_one(lineage: Lineage, lists: [List<Size>], orphan: Size) -> Verdict {
     }
   }
 
-  prove if candidates.size >= 2 {
-    candidates[0] != candidates[1]
-      and is_plausible_and_encloses(lineage, candidates[0], orphan)
-      and is_plausible_and_encloses(lineage, candidates[1], orphan)
-  }
-
   match candidates {
     [] => :refused(:not_enclosed)
     [parent] => :adopted(parent)

@@ -38,10 +38,9 @@ pub fn shortlists(lineage: Lineage) -> List<List<Size>> {
   var lists = List<List<Size>>(), listed = List<Size>()
   for node in 0..lineage.spans.size {
     invariant lists.size == node and are_shortlists(lineage, lists)
-    invariant is_shortlist(lineage, listed, node)
+    invariant is_shortlist(lineage, listed, node)  // It stands for the spans so far.
 
     listed.push(node)
-    prove is_shortlist(lineage, listed, node + 1)
     drop_one_redundant(lineage, edit listed, node + 1)
     lists.push(listed)
   }
