@@ -29,3 +29,8 @@ test "calls to different services aren't similar" {
 test "any name has a pattern, and it's no longer" (name: Text) {
   expect pattern_of(name).size <= name.size
 }
+
+test "what's between two strings isn't taken for a string" {
+  first = each("N''", "N'Room 5'", `'O\'Neil.'`, "'90s")
+  expect pattern_of("SELECT {first} FROM users WHERE b = 'x'").contains("FROM users")
+}
