@@ -34,3 +34,37 @@ test "what's between two strings isn't taken for a string" {
   first = each("N''", "N'Room 5'", `'O\'Neil.'`, "'90s")
   expect pattern_of("SELECT {first} FROM users WHERE b = 'x'").contains("FROM users")
 }
+
+table Piece | written: Str {
+  letter    | "n"
+  digit     | "5"
+  accent    | "é"
+  space     | " "
+  percent   | "%"
+  comma     | ","
+  backslash | `\`
+  doubled   | "''"
+  escaped   | `\'s`
+}
+
+table Prefix | written: Str {
+  plain      | ""
+  national   | "N"
+  escapes    | "E"
+  hex        | "x"
+  bits       | "b"
+}
+
+data Quoted { prefix: Prefix, pieces: List<Piece> }
+
+fn Quoted.written(self) -> Text {
+  "{@prefix.written}'{@pieces.map(piece => piece.written).join("")}'"
+}
+
+test "each string is one value, whatever it holds, and the rest of the name stays" (
+  strings: List<Quoted>,
+) {
+  (before, after) = each(("a = ", " AND "), ("f(", ") "), ("user's ", "; "))
+  name = strings.map(string => "{before}{string.written()}{after}").join("")
+  expect pattern_of(name) == "{before}?{after}".repeat(strings.size)
+}
