@@ -37,6 +37,9 @@
 - Calls of another kind, or a pause, don't end a run. A call that overlaps a similar sibling does,
   and is in no run.
 - A hex id has at least 8 digits. A list of values, as in `IN (1, 2, 3)`, counts as one value.
+- A quoted string may have the prefix `N`, `E`, `X` or `B`, in either case. A quote after any other
+  word opens no string, and one that looks like a start, as in `= 'x`, closes none. A backslash
+  escapes a quote only before a letter or a digit, so `'O\'Neil'` and `'C:\'` are both strings.
 - A request lasts from its first start to its last end. Shapes are listed by their requests' total
   time, and requests slowest first.
 - A summary lists the three kinds of call with the most own time. The percentages are of all the own

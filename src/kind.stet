@@ -18,17 +18,19 @@ const uuid_size = 36
 // A shorter word of hex digits, such as "ec2" or "b2b", is likelier to be a name than an id.
 const min_hex_id_size = 8
 
+// SQL writes some strings with a letter in front, as in N'Köln'.
+const string_prefixes = ascii_set("BENXbenx")
+const leads_to_a_string = ascii_set(" \t\n=<>(,")
+
 // Replaces each value with "?". A list of values becomes a single "?", however long it is.
 fn pattern_of(name: Str) -> Text {
   var pattern = "", at = 0
   while at < name.size {
-    if value_size(name[at..]) is some(size) {
+    if (string_size(name[..at], name[at..]) else value_size(name[at..])) is some(size) {
       add_value(edit pattern)
       at += size
     } else {
-      // A word takes an apostrophe after it along, since that doesn't open a string.
-      size = word_size(name[at..])
-      end = at + if size == 0 { 1 } else { size + Int(name.get(at + size) == '\'') }
+      end = at + max(word_size(name[at..]), 1)
       pattern.add(name[at..end])
       at = end
     }
@@ -43,10 +45,28 @@ fn add_value(edit pattern: Text) {
   if not pattern.ends_with("?") { pattern.push('?') }
 }
 
-// Returns the size of the value that the text starts with, if it starts with one.
+// Returns the size of the quoted string that the text starts with, if it starts with one. A doubled
+// quote ends one string and starts the next, and the two become one value.
+fn string_size(before: Str, text: Str) -> Int? {
+  prefix = Int(text.get(0) is some(first) and string_prefixes.has(first))
+  if text.get(prefix) != '\'' { return none }
+  if before.bytes.last() is some(last) and (is_in_word(last) or last == '\\') { return none }
+
+  var end = prefix + 1
+  loop {
+    end += (try text[end..].find('\'')) + 1
+    if not (text.get(end) is some(next) and (next.is_letter() or next.is_digit())) { return end }
+
+    // The quote runs into a word. If it's where a string would start, as in `= 'x`, the first quote
+    // was a stray. To end here would hide all that's between them, and make other calls similar.
+    if leads_to_a_string.has(text[end - 2]) { return none }
+    if text[end - 2] != '\\' { return end }
+  }
+}
+
+// Returns the size of the unquoted value that the text starts with, if it starts with one.
 fn value_size(text: Str) -> Int? {
   if text.starts_with("?") { return 1 }
-  if text.starts_with("'") { return (try text[1..].find('\'')) + 2 }
   if text.bytes.slice(0, uuid_size) is some(start) and uuid.parse(start) is not none {
     return uuid_size
   }
@@ -58,8 +78,9 @@ fn value_size(text: Str) -> Int? {
   if word.size > 0 and (is_number or is_hex_id) { sigil + word.size } else { none }
 }
 
-// Bytes beyond ASCII count as letters, so that a name is never cut inside a character.
 fn word_size(text: Str) -> Int {
-  text.bytes.find_where(byte => byte < 128 and not (byte.is_letter() or byte.is_digit()))
-    else text.size
+  text.bytes.find_where(byte => not is_in_word(byte)) else text.size
 }
+
+// Bytes beyond ASCII count as letters, so that a name is never cut inside a character.
+fn is_in_word(byte: u8) -> Bool { byte >= 128 or byte.is_letter() or byte.is_digit() }

@@ -35,6 +35,8 @@ test "what's between two strings isn't taken for a string" {
   expect pattern_of("SELECT {first} FROM users WHERE b = 'x'").contains("FROM users")
 }
 
+test "a string needs no space after it" { expect pattern_of("a='5%'AND b='%x'") == "a=?AND b=?" }
+
 table Piece | written: Str {
   letter    | "n"
   digit     | "5"
