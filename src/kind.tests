@@ -70,3 +70,17 @@ test "each string is one value, whatever it holds, and the rest of the name stay
   name = strings.map(string => "{before}{string.written()}{after}").join("")
   expect pattern_of(name) == "{before}?{after}".repeat(strings.size)
 }
+
+test "a number is one value, with its sign, its fraction and its exponent" {
+  number = each("10.5", "-1", "-0.12", ".5", "1e5", "1.2345678e-07", "0x1f2e3d4c")
+  expect pattern_of("GET /near?lat={number}&n=1") == "GET /near?lat=?&n=?"
+}
+
+test "a list is one value, however it's spaced" {
+  list = each("1.5, 2.5", "-1, -2", "? , ? , ?", "1,\n  2")
+  expect pattern_of("WHERE id IN ({list})") == "WHERE id IN (?)"
+}
+
+test "punctuation beyond ASCII isn't part of a word" {
+  expect pattern_of("用户：42 «7»") == "用户：? «?»"
+}
