@@ -84,3 +84,25 @@ test "a list is one value, however it's spaced" {
 test "punctuation beyond ASCII isn't part of a word" {
   expect pattern_of("用户：42 «7»") == "用户：? «?»"
 }
+
+type Number = whole(Int) | fraction(Int, u32) | scientific(Int, u32, i16) | hex(u32)
+
+fn Number.written(self) -> Text {
+  match self {
+    :whole(whole) => "{whole}"
+    :fraction(whole, part) => "{whole}.{part}"
+    :scientific(whole, part, power) => "{whole}.{part}{if power > 9 { "E+" } else { "e" }}{power}"
+    :hex(bits) => "0x{bits.hex(1)}"
+  }
+}
+
+test "names that differ only in their numbers have one pattern" (
+  first: Number,
+  others: List<Number>,
+) {
+  (before, after) =
+    each(("", ""), ("IN (", ")"), ("lat=", "&lon"), ("item-", "/a"), ("用户：", "。"))
+  comma = each(",", ", ", " , ", ",\n\t")
+  numbers = ([first] + others).map(number => number.written()).join(comma)
+  expect pattern_of("{before}{numbers}{after}") == "{before}?{after}"
+}
