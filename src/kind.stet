@@ -1,4 +1,5 @@
 // Decides which calls are similar: those that differ only in the values in their names.
+import unicode
 import uuid
 import ./span { Span, label }
 
@@ -18,6 +19,8 @@ const uuid_size = 36
 // A shorter word of hex digits, such as "ec2" or "b2b", is likelier to be a name than an id.
 const min_hex_id_size = 8
 
+const exponent_marks = ascii_set("Ee")
+
 // SQL writes some strings with a letter in front, as in N'Köln'.
 const string_prefixes = ascii_set("BENXbenx")
 const leads_to_a_string = ascii_set(" \t\n=<>(,")
@@ -30,7 +33,8 @@ fn pattern_of(name: Str) -> Text {
       add_value(edit pattern)
       at += size
     } else {
-      end = at + max(word_size(name[at..]), 1)
+      (symbol, size) = name.bytes.decode_char(at) else panic("a name is read by whole characters")
+      end = at + if is_in_word(symbol) { word_size(name[at..]) } else { size }
       pattern.add(name[at..end])
       at = end
     }
@@ -40,8 +44,16 @@ fn pattern_of(name: Str) -> Text {
 }
 
 fn add_value(edit pattern: Text) {
-  if pattern.ends_with("?, ") { pattern.truncate(pattern.size - 2) }
-  if pattern.ends_with("?,") { pattern.truncate(pattern.size - 1) }
+  // A point or a sign is part of the value, unless it follows a word as in "item-7". This is also
+  // what joins the parts of 1.5e-7.
+  for symbol in [".", "-", "+"] {
+    if pattern.strip_suffix(symbol) is some(rest) and not ends_in_word(rest) { _ = pattern.pop() }
+  }
+
+  if pattern.trim_end().strip_suffix(",") is some(list) and list.trim_end().ends_with("?") {
+    pattern.truncate(list.trim_end().size)
+  }
+
   if not pattern.ends_with("?") { pattern.push('?') }
 }
 
@@ -50,7 +62,7 @@ fn add_value(edit pattern: Text) {
 fn string_size(before: Str, text: Str) -> Int? {
   prefix = Int(text.get(0) is some(first) and string_prefixes.has(first))
   if text.get(prefix) != '\'' { return none }
-  if before.bytes.last() is some(last) and (is_in_word(last) or last == '\\') { return none }
+  if ends_in_word(before) or before.ends_with(`\`) { return none }
 
   var end = prefix + 1
   loop {
@@ -72,15 +84,43 @@ fn value_size(text: Str) -> Int? {
   }
 
   sigil = Int(text.starts_with("$"))  // SQL numbers its parameters as in $1.
-  word = text[sigil..].bytes[..word_size(text[sigil..])]
-  is_number = word.all(byte => byte.is_digit())
-  is_hex_id = word.size >= min_hex_id_size and word.all(byte => byte.to_digit(16) is not none)
-  if word.size > 0 and (is_number or is_hex_id) { sigil + word.size } else { none }
+  size = sigil + word_size(text[sigil..])
+  word = text[sigil..size]
+  is_hex_id = word.size >= min_hex_id_size and is_digits(word, 16)
+  if is_hex_id or is_number(word, text[size..]) { size } else { none }
+}
+
+fn is_number(word: Str, after: Str) -> Bool {
+  if word.strip_prefix("0x") is some(digits) { return is_digits(digits, 16) }
+
+  (whole, exponent) = word.cut_in(exponent_marks)
+  is_digits(whole, 10) and match exponent {
+    none => true
+    some("") => after.bytes is ['-' | '+', '0'..='9', ..]
+    some(digits) => is_digits(digits, 10)
+  }
+}
+
+fn is_digits(text: Str, radix: Int) -> Bool {
+  not text.is_empty() and text.bytes.all(byte => byte.to_digit(radix) is not none)
 }
 
 fn word_size(text: Str) -> Int {
-  text.bytes.find_where(byte => not is_in_word(byte)) else text.size
+  var size = 0
+  for symbol in text.chars {
+    if not is_in_word(symbol) { break }
+    size += symbol.utf8_size()
+  }
+
+  size
 }
 
-// Bytes beyond ASCII count as letters, so that a name is never cut inside a character.
-fn is_in_word(byte: u8) -> Bool { byte >= 128 or byte.is_letter() or byte.is_digit() }
+fn ends_in_word(text: Str) -> Bool {
+  var rest = text
+  rest.next_back() is some(last) and is_in_word(last)
+}
+
+fn is_in_word(symbol: Char) -> Bool {
+  if Int(symbol) < 128 { return u8(Int(symbol)).is_letter() or symbol.is_digit() }
+  not (symbol.is_space() or unicode.is_punctuation_or_symbol(symbol))
+}

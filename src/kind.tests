@@ -19,6 +19,11 @@ test "names stay as they are" {
   expect pattern_of(name) == name
 }
 
+test "what only resembles a number stays as it is" {
+  name = each("e5 5e 5e-x 1e5e 0x 0xyz", "a - b + c. d", "नमस्ते5")
+  expect pattern_of(name) == name
+}
+
 test "calls to different services aren't similar" {
   call = sample("a", "", 0, 1, "GET 1")
   expect Kind.of(call) == Kind.of(Span { ..call, name: "GET 2" })
