@@ -92,6 +92,7 @@ parser makes of a line, and stop at the tree and the runs that are handed over t
 
 **Reading**
 - Records are gathered with one span for each trace and id, and adding one never loses another span.
+- A line only adds the span that it records, and none that `--request` leaves out.
 - Of two records that disagree, the longer is kept. Swapping two records that follow each other
   doesn't change which spans are kept.
 - There's a warning for each line that the parser refuses, and whenever one of two different records

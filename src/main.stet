@@ -63,6 +63,15 @@ fn Reading.add_line(edit self, line: [u8], source: Str, line_number: Int, option
     }
   }
 
+  // A line only adds or replaces the span that it records, and none that --request leaves out.
+  claim every trace: Text, id: Text {
+    if @spans.find(trace, id) != (old @spans).find(trace, id) {
+      input.parse_span(line, options.unit) returns record
+        and @spans.find(trace, id) == record
+        and (options.request is none or options.request == trace)
+    }
+  }
+
   if line.trim().is_empty() { return }
   parsed = input.parse_span(line, options.unit) catch e {
     return @leave_out("{source}:{line_number}: skipped: {e}")
