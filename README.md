@@ -78,7 +78,7 @@ a file that can't be read, or a `--request` that isn't there.
   only if each is enclosed by exactly one plausible parent, and it's the same one. Otherwise they go
   below a placeholder, which says why.
 - **Similar calls** have the same service, and names that differ only in numbers, UUIDs, hex ids or
-  'quoted strings'. Those are shown as `?`.
+  'quoted strings'. Those are shown as `?`. Digits inside a word, as in `ec2`, are part of the name.
 - **A run** (`»1`, and yellow on a terminal) is similar calls with one parent, made one after
   another. The saving is an estimate, which supposes that one batch takes as long as the slowest
   call, and that no call needs an earlier one's answer.
@@ -134,7 +134,8 @@ on generated spans. They read generated waterfalls back, and check each row's ti
 They also check that the printed report has one row for each span, and doesn't depend on the order
 of the records or on which file each is in. Parsing, similar names, the rest of a summary, the bars
 and the options are mostly tested by examples. A script runs 100,000 spans that are wide, deep,
-looping or all orphans.
+looping or all orphans. Another checks that the time stays short for 16 arrangements of times and
+parents. Speed is only tested.
 
 **Checked at run time:** that a span doesn't end before it starts, and that its times are in range.
 A line that breaks either is skipped with a warning. Indexes and arithmetic that the compiler can't
