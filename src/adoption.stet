@@ -111,9 +111,8 @@ pub fn judge_families(lineage: Lineage) -> List<Family> {
   claim lists_families(result, lineage)
   claim every family in result { is_justified(lineage, family) }
 
-  if lineage.orphans.is_empty() { return [] }
-
-  lists = shortlists(lineage)
+  // Most requests have no orphans, and so need no shortlists.
+  lists: List<List<Size>> = if lineage.orphans.is_empty() { [] } else { shortlists(lineage) }
   families = lineage.orphans.map((lost_id, orphans) => Family {
     lost_id,
     orphans,
