@@ -1,26 +1,12 @@
 # Notes
 
 ## Open questions about the spec
-- **What makes a parent plausible?** Here it's any recorded span of the same request, except those
-  known to be below the lost parent. So if both a handler and the root above it enclose an orphan,
-  there are two, and neither adopts it. Choosing the innermost would adopt more often, but would
-  blame a call that only happened to be running at the time.
 - **Whose time is a lost parent's?** Here it's subtracted from no span. So if a handler of 98 ms
   waits 90 ms for a query whose parent was lost, the summary gives the handler 98 ms of own time,
   and ranks it above the query. The summary could warn of that, or leave such time out.
-- **When are two spans distinct?** Here it's when their trace or their id differs. Of records that
-  share both but disagree, one is kept, and the conflict is reported. So where a client and a server
-  share an id, as in Zipkin, one of them is left out. The service could tell them apart.
-- **Do digits inside a word make calls differ?** Here they do, to keep `s3` apart from `s4`. So
-  calls for `user41` and `user42`, `10ms` and `20ms`, or two unquoted timestamps are never a run.
 - **Should savings in concurrent branches add up?** Here they do, so five workers that could each
   save 90 ms show 450 ms, in a request of 100 ms. The page would only be 90 ms faster.
-- **Should a tiny overlap end a run?** Here even a microsecond does, so calls timed by clocks that
-  disagree may show no run. An allowance would find those, but flag some concurrent calls too.
-- **Does the number of calls change a shape?** Here it doesn't, so that a cart with 3 items and a
-  cart with 30 are in one group.
-- **Which format do spans come in?** The spec names none. Here it's JSON Lines. A parent of `0`,
-  which some tracers give a root, counts as a lost parent.
+- **Is a parent of `0` lost?** Here it is, though some tracers give that to a root.
 
 ## Rules that must always hold
 1. Each distinct span appears once, however often it was recorded and whatever its parent is.
@@ -33,10 +19,15 @@
 7. No record is dropped without a warning, unless it repeats another or `--request` leaves it out.
 
 ## Other rules
+- The input is JSON Lines.
+- Two spans are distinct when their trace or their id differs. So where a client and a server share
+  an id, as in Zipkin, one of them is left out, and the conflict is reported.
 - Of records that disagree, the longest is kept. Ties go to the later start, and then by the texts.
 - A loop of recorded parents is cut at the span that starts first (then the longest, then the lowest
   id), which is shown at the top level with a note.
 - A span that names no parent is a root, and is never adopted. A request may have several.
+- Any recorded span of the request is a plausible parent, except those known to be below the lost
+  parent. So if both a handler and the root above it enclose an orphan, neither adopts it.
 - A span encloses one that starts or ends at the same time. There's no allowance for clock skew.
 - Adoptions are judged on the records alone. If some would form a loop, all of those are refused.
 - An adopted orphan counts as its new parent's child: for waiting, for runs and for the shape.
@@ -46,15 +37,16 @@
 - Siblings are listed by their starts, the longer first. Below 41 levels, rows give their depth as a
   number instead of being indented further.
 - Calls of another kind, or a pause, don't end a run. A call that overlaps a similar sibling does,
-  and is in no run.
+  even by a microsecond, and is in no run.
+- Digits inside a word make calls differ, to keep `s3` apart from `s4`. So calls for `user41` and
+  `user42`, `10ms` and `20ms`, or two unquoted timestamps are never a run.
 - A number may have a sign, a fraction or an exponent, or start with `0x`. Any other hex id has at
   least 8 digits. Values with only a comma, a point or a sign between them count as one, as in
   `IN (1, 2, 3)`, `10.0.0.1` and `2027-01-06`.
 - A quoted string may have the prefix `N`, `E`, `X` or `B`, in either case. A quote after any other
   word opens no string, and one that looks like a start, as in `= 'x`, closes none. A backslash
   escapes a quote only before a letter or a digit, so `'O\'Neil'` and `'C:\'` are both strings.
-  A stray quote can still pair with the start of a later string such as `'%x'`, and hide the text
-  between them.
+- The number of calls doesn't change a shape, so carts with 3 and 30 items are in one group.
 - A request lasts from its first start to its last end. Shapes are listed by their requests' total
   time, and requests slowest first.
 - A summary lists the three kinds of call with the most own time. The percentages are of all the own

@@ -79,6 +79,8 @@ a file that can't be read, or a `--request` that isn't there.
   below a placeholder, which says why.
 - **Similar calls** have the same service, and names that differ only in numbers, UUIDs, hex ids or
   'quoted strings'. Those are shown as `?`. Digits inside a word, as in `ec2`, are part of the name.
+  A stray quote can pair with the start of a later string such as `'%x'`, and hide the text between
+  them, so calls that differ only there count as similar.
 - **A run** (`»1`, and yellow on a terminal) is similar calls with one parent, made one after
   another. The saving is an estimate, which supposes that one batch takes as long as the slowest
   call, and that no call needs an earlier one's answer.
