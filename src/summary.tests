@@ -1,6 +1,6 @@
 import ./interval { Interval }
 import ./runs { find_runs }
-import ./samples { Sketch, distinct_spans, sample }
+import ./samples { Sketch, Tick, distinct_spans, sample }
 import ./span { Span }
 
 fn summarize(requests: [List<Span>]) -> Text {
@@ -63,6 +63,77 @@ test "two runs of one kind in a request add up, and count as one request" {
 
   expect summarize([page([("get", 2)]) + second])
     .ends_with("Batching might save:\n  14 ms  up to 3 in a row  in 1 request  get\n")
+}
+
+// A root that makes three similar calls in a row, with a pause before the last.
+type Brief = Int where 0 <= it <= 3
+data Worker { is_get: Bool, start: Tick, lengths: [Brief; 3], pause: Brief }
+type Workers = List<Worker> where 1 <= it.size <= 8
+
+fn Worker.name(self) -> Str {
+  if @is_get { "get" } else { "put" }
+}
+
+fn Worker.end(self) -> Int { @start + @lengths.sum() + @pause }
+
+fn Worker.saving(self) -> Int {
+  @lengths.sum() - max(@lengths[0], max(@lengths[1], @lengths[2]))
+}
+
+fn spans_of(workers: [Worker]) -> List<Span> {
+  var spans = List<Span>()
+  for number, worker in workers {
+    spans.push(sample("w{number}", "", worker.start, worker.end()))
+    var now: Int = worker.start
+    for at, length in worker.lengths {
+      if at == 2 { now += worker.pause }
+      spans.push(sample("w{number}.{at}", "w{number}", now, now + length, worker.name()))
+      now += length
+    }
+  }
+
+  spans
+}
+
+// Reads back each kind of call that batching might help, with its saving in milliseconds.
+fn listed_savings(requests: [Workers]) -> List<(Text, Int)> {
+  text = summarize(requests.map(workers => spans_of(workers)))
+  text.lines().filter(line => line.contains(" in a row ")).map(line => {
+    [number, .., name] = line.words().list() else panic("a row has a saving and a name")
+    ("{name}", number.replace(",", "").to_int() else panic("the saving is whole"))
+  })
+}
+
+test "a saving is at least that of the best run, and at most the request's length" (
+  workers: Workers,
+) {
+  length = Tree(spans_of(workers)).extent().length() / 1000
+  savings = Map.of_pairs(listed_savings([workers]))
+  for worker in workers { expect worker.saving() <= savings[worker.name()] <= length }
+}
+
+// Tries every choice of workers in which no two overlap.
+fn model_saving(workers: [Worker]) -> Int {
+  first = workers.first() else return 0
+  apart =
+    workers[1..].filter(other => not (first.start < other.end() and other.start < first.end()))
+  max(model_saving(workers[1..]), first.saving() + model_saving(apart))
+}
+
+test "the savings and their order are those that a slow model finds" (
+  first: Workers,
+  others: List<Workers>,
+) {
+  requests = [first] + others
+  var totals = Map<Text, Int>()
+  for workers in requests {
+    for name, similar in workers.group_by(worker => "{worker.name()}") {
+      totals.get_or_insert(name, 0) += model_saving(similar)
+    }
+  }
+
+  expect listed_savings(requests)
+    == totals.map((name, total) => (name, total)).sorted_by(((name, total)) => (-total, name))
 }
 
 test "the longest run may be in any request" {
