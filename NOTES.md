@@ -4,8 +4,6 @@
 - **Whose time is a lost parent's?** Here it's subtracted from no span. So if a handler of 98 ms
   waits 90 ms for a query whose parent was lost, the summary gives the handler 98 ms of own time,
   and ranks it above the query. The summary could warn of that, or leave such time out.
-- **Should savings in concurrent branches add up?** Here they do, so five workers that could each
-  save 90 ms show 450 ms, in a request of 100 ms. The page would only be 90 ms faster.
 - **Is a parent of `0` lost?** Here it is, though some tracers give that to a root.
 
 ## Rules that must always hold
@@ -17,6 +15,8 @@
 5. Calls are flagged as a run only if they're similar, and were made one after another.
 6. The report doesn't depend on the order of the records, or on which file each is in.
 7. No record is dropped without a warning, unless it repeats another or `--request` leaves it out.
+8. The saving for one kind of call in one request is never more than the request's length, and never
+   less than that of its best single run.
 
 ## Other rules
 - The input is JSON Lines.
@@ -51,6 +51,7 @@
   time, and requests slowest first.
 - A summary lists the three kinds of call with the most own time. The percentages are of all the own
   time, which exceeds the requests' time if calls ran concurrently.
+- "Up to N in a row" and "in N requests" count every run, even one that adds nothing to the saving.
 - "Batching might save" lists every kind of call that has a run, the largest saving first. In both
   lists, ties go by the service and then the name.
 - A cell of a bar shows waiting only if that took more than half of the span's time in the cell.

@@ -84,6 +84,10 @@ a file that can't be read, or a `--request` that isn't there.
 - **A run** (`»1`, and yellow on a terminal) is similar calls with one parent, made one after
   another. The saving is an estimate, which supposes that one batch takes as long as the slowest
   call, and that no call needs an earlier one's answer.
+- **Batching might save** is, for one kind of call in one request, the largest sum of savings from
+  runs that don't overlap. A run lasts from its first call's start to its last call's end, and runs
+  that only touch don't overlap. A summary adds that up over its requests. The savings of different
+  kinds can't be added together, and a page gains only if it was waiting for those calls.
 - **A shape** is which kinds of call are below which, whatever their order and number.
 
 A million spans take about 5 seconds and 1 GB of memory.

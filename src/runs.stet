@@ -1,6 +1,7 @@
 // Finds similar calls that one operation made one after another, and so might have batched.
 import ./interval { Interval }
 import ./kind { Kind }
+import ./schedule { Chance, best_saving }
 import ./tree { Tree }
 
 pub type MinRun = Int where it >= 2
@@ -10,6 +11,11 @@ pub data Run { parent: Size, calls: List<Call> }
 
 pub fn Run.kind(self) -> Kind { @calls[0].kind }
 
+// A run lasts from its first call's start to its last call's end, with any pauses.
+fn Run.time(self) -> Interval {
+  Interval { start: @calls[0].time.start, end: @calls[@calls.size - 1].time.end }
+}
+
 // The calls don't overlap, so this is at most the length of the request.
 pub fn Run.time_in_calls(self) -> Int { @calls.sum(call => call.time.length()) }
 
@@ -17,6 +23,12 @@ pub fn Run.time_in_calls(self) -> Int { @calls.sum(call => call.time.length()) }
 pub fn Run.saving(self) -> Int {
   slowest = @calls.map(call => call.time.length()).max() else panic("a run has calls")
   @time_in_calls() - slowest
+}
+
+// Estimates what batching would save in one request. Shortening two runs that overlap only helps
+// once, so this is the largest sum of savings from runs that don't.
+pub fn combined_saving(runs: [Run]) -> Int {
+  best_saving(runs.map(run => Chance { time: run.time(), saving: run.saving() }))
 }
 
 pub spec fn is_one_after_another(calls: [Call]) -> Bool {

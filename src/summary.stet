@@ -3,7 +3,7 @@ import printf
 import unicode
 import ./interval { as_milliseconds }
 import ./kind { Kind }
-import ./runs { Run }
+import ./runs { Run, combined_saving }
 import ./tree { Tree }
 
 // The summary lists this many of the operations with the most own time.
@@ -60,16 +60,16 @@ fn own_times(trees: [Tree]) -> Text {
 }
 
 // What the runs of one kind of call add up to.
-type Tally { requests: Set<Size> = Set(), longest: Size = 0, saving: i128 = 0 }
+type Tally { requests: Size = 0, longest: Size = 0, saving: i128 = 0 }
 
 fn repeated_calls(runs: [List<Run>]) -> Text {
   var tallies = Map<Kind, Tally>()
-  for request, request_runs in runs {
-    for run in request_runs {
-      edit tally = tallies.get_or_insert(run.kind(), Tally {})
-      tally.requests.add(request)
-      tally.longest = max(tally.longest, run.calls.size)
-      tally.saving += run.saving()
+  for request_runs in runs {
+    for kind, similar in request_runs.group_by(run => run.kind()) {
+      edit tally = tallies.get_or_insert(kind, Tally {})
+      tally.requests += 1
+      for run in similar { tally.longest = max(tally.longest, run.calls.size) }
+      tally.saving += combined_saving(similar)
     }
   }
 
@@ -80,7 +80,7 @@ fn repeated_calls(runs: [List<Run>]) -> Text {
       "",
       "{as_milliseconds(tally.saving)} ms",
       "up to {tally.longest.with_commas()} in a row",
-      "in {tally.requests.size.with_noun("request", "requests")}",
+      "in {tally.requests.with_noun("request", "requests")}",
       entry.key.label(),
     ]
 

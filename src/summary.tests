@@ -57,12 +57,19 @@ test "the largest own times and savings come first, names break ties, and own ti
     """
 }
 
-test "two runs of one kind in a request add up, and count as one request" {
-  second = page([("get", 5)])
-    .map(span => Span { ..span, id: "{span.id}b", parent: span.parent.map(id => "{id}b") })
+test "two runs of one kind in a request add up unless they overlap, and count as one request" {
+  (start, saving) = each((0, 10), (5, 10), (6, 14), (7, 14))
+  second = [sample("b", "", start, start + 15)]
+    + List.filled_by(3, n => sample("b{n}", "b", start + n * 5, start + n * 5 + 5, "get"))
 
   expect summarize([page([("get", 2)]) + second])
-    .ends_with("Batching might save:\n  14 ms  up to 3 in a row  in 1 request  get\n")
+    .ends_with("Batching might save:\n  {saving} ms  up to 3 in a row  in 1 request  get\n")
+}
+
+test "a run that adds nothing to the saving may still be the longest" {
+  slow = List.filled_by(3, n => sample("b{n}", "b", n * 20, n * 20 + 20, "get {n}"))
+  expect summarize([cart(4, 60) + [sample("b", "", 0, 60)] + slow])
+    .ends_with("Batching might save:\n  40 ms  up to 4 in a row  in 1 request  get ?\n")
 }
 
 // A root that makes three similar calls in a row, with a pause before the last.
