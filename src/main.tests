@@ -1,5 +1,6 @@
 // These tests run the real main on a simulated machine.
 import server/scenarios { CommandResult, run_command, start_command, write_file }
+import ./interval { Interval }
 import ./samples { Sketch, in_request, sample }
 import ./span { Span }
 
@@ -275,6 +276,59 @@ test "overlapping runs keep their own lines, and don't affect another kind" with
     »1: 3 calls in a row took 45 ms, and one batch might save 30 ms: db: get ?
     »2: 3 calls in a row took 45 ms, and one batch might save 30 ms: db: get ?
     »3: 3 calls in a row took 60 ms, and one batch might save 40 ms: db: put ?
+
+    """)
+}
+
+test "a summary warns that a handler's own time may be a lost parent's" with scenarios {
+  spans = [web("a", "", 0, 100), web("b", "a", 1, 99, "handler"), db("q", "x", 5, 95)]
+  expect_report("--width 20", in_request("r", spans), """
+    3 spans in 1 request of 1 shape
+    Times are in ms. █ is own time, ░ is waiting for children, and · is a lost parent.
+
+    === Shape 1: web: GET /
+    1 request, of 100 ms
+    Lost parents cover 90 ms, which their callers may show as own time.
+    Most own time:
+      98 ms  52%  web: handler
+      90 ms  47%  db: query
+       2 ms   1%  web: GET /
+
+    Request r: 100 ms, 3 spans
+    start  total  own  waiting  timeline                run  operation
+        0    100    2       98  |░░░░░░░░░░░░░░░░░░░░|       web: GET / #a
+        1     98   98        0  |████████████████████|       └─ web: handler #b
+        5     90    ?        ?  | ·················· |       (lost parent #x)  [more than one plausible parent]
+        5     90   90        0  | ██████████████████ |       └─ db: query #q
+
+    """)
+}
+
+test "overlapping lost parents count once, and adopted orphans not at all" with scenarios {
+  queries = [db("c", "x", 10, 20), db("d", "x", 30, 50), db("e", "y", 45, 70)]
+  fractional = Span { ..db("c", "x", 0, 0), time: Interval { start: 10_000, end: 22_500 } }
+  spans = in_request("r1", [web("a", "", 0, 100), web("b", "a", 1, 99, "handler")] + queries)
+    + in_request("r2", [web("a", "", 0, 80), web("b", "a", 1, 79, "handler"), fractional])
+    + in_request("r3", [web("a", "", 0, 50), db("c", "x", 10, 30)])
+  expect_report("--slowest 0", spans, """
+    10 spans in 3 requests of 2 shapes
+    Times are in ms. █ is own time, ░ is waiting for children, and · is a lost parent.
+
+    === Shape 1: web: GET /
+    2 requests, median 90 ms, slowest 100 ms
+    Lost parents cover 72.5 ms, which their callers may show as own time.
+    Most own time:
+       176 ms  71%  web: handler
+      67.5 ms  27%  db: query
+         4 ms   2%  web: GET /
+    (2 waterfalls not shown)
+
+    === Shape 2: web: GET /
+    1 request, of 50 ms
+    Most own time:
+      30 ms  60%  web: GET /
+      20 ms  40%  db: query
+    (1 waterfall not shown)
 
     """)
 }
