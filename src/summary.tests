@@ -185,6 +185,28 @@ test "each line of own time is the total for its kind, and none that's left out 
   }
 }
 
+test "a summary mentions lost parents exactly when there's a placeholder, with the time they cover" (
+  first: Sketch,
+  others: List<List<Sketch>>,
+) {
+  requests = ([List<Sketch>()] + others).map(drawn => distinct_spans([first] + drawn))
+  var has_placeholder = false, covered = 0
+  for spans in requests {
+    tree = Tree(spans)
+    has_placeholder = has_placeholder or not tree.placeholders.is_empty()
+    for moment in tree.extent().start..tree.extent().end {
+      covered += Int(tree.placeholders.any(lost => lost.time.start <= moment < lost.time.end))
+    }
+  }
+
+  text = summarize(requests)
+  expect text.lower_ascii().count("lost parent") == Int(has_placeholder)
+  if has_placeholder {
+    expect text.lines()[2]
+      == "Lost parents cover {as_milliseconds(covered)} ms, which their callers may show as own time."
+  }
+}
+
 test "a request that takes no time has nothing to list" {
   expect summarize([[sample("a", "x", 5, 5, "\u{1b}")]])
     == "=== Shape 1: \u{fffd}\n1 request, of 0 ms\n"
