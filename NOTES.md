@@ -1,9 +1,6 @@
 # Notes
 
 ## Open questions about the spec
-- **Whose time is a lost parent's?** Here it's subtracted from no span. So if a handler of 98 ms
-  waits 90 ms for a query whose parent was lost, the summary gives the handler 98 ms of own time,
-  and ranks it above the query. The summary could warn of that, or leave such time out.
 - **Is a parent of `0` lost?** Here it is, though some tracers give that to a root.
 
 ## Rules that must always hold
@@ -17,6 +14,7 @@
 7. No record is dropped without a warning, unless it repeats another or `--request` leaves it out.
 8. The saving for one kind of call in one request is never more than the request's length, and never
    less than that of its best single run.
+9. A summary mentions lost parents exactly when its requests have a placeholder.
 
 ## Other rules
 - The input is JSON Lines.
@@ -49,6 +47,7 @@
 - The number of calls doesn't change a shape, so carts with 3 and 30 items are in one group.
 - A request lasts from its first start to its last end. Shapes are listed by their requests' total
   time, and requests slowest first.
+- The line on lost parents is printed even for 0 ms, and doesn't change the exit code.
 - A summary lists the three kinds of call with the most own time. The percentages are of all the own
   time, which exceeds the requests' time if calls ran concurrently.
 - "Up to N in a row" and "in N requests" count every run, even one that adds nothing to the saving.

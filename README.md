@@ -34,6 +34,7 @@ start  total  own  waiting  timeline                run  operation
 
 === Shape 2: web: POST /pay
 1 request, of 120 ms
+Lost parents cover 30 ms, which their callers may show as own time.
 Most own time:
   70 ms  47%  bank: charge
   35 ms  23%  web: POST /pay
@@ -77,6 +78,9 @@ a file that can't be read, or a `--request` that isn't there.
   unless it's below that same lost parent. The orphans of one lost parent are adopted together, and
   only if each is enclosed by exactly one plausible parent, and it's the same one. Otherwise they go
   below a placeholder, which says why.
+- **Lost parents cover** the time when at least one of a request's placeholders is running, added up
+  over the shape's requests. The records can't say who was waiting then, so that time is subtracted
+  from no span, and a caller that only waited may be listed under "Most own time".
 - **Similar calls** have the same service, and names that differ only in numbers, UUIDs, hex ids or
   'quoted strings'. Those are shown as `?`. Digits inside a word, as in `ec2`, are part of the name.
   A stray quote can pair with the start of a later string such as `'%x'`, and hide the text between

@@ -14,6 +14,7 @@ pub fn summary(number: Int, trees: [Tree], runs: [List<Run>]) -> Text {
   require trees.size > 0, runs.size == trees.size
 
   "=== Shape {number}: {title(trees[0])}\n{durations(trees)}\n"
+    + lost_parents(trees)
     + own_times(trees)
     + repeated_calls(runs)
 }
@@ -32,6 +33,15 @@ fn durations(trees: [Tree]) -> Text {
 
   median = (lengths[(trees.size - 1) / 2] + lengths[trees.size / 2]) / 2
   "{trees.size.with_commas()} requests, median {as_milliseconds(median)} ms, slowest {slowest} ms"
+}
+
+// The records can't say who waited for a lost parent, so its time may be in any span's own time.
+fn lost_parents(trees: [Tree]) -> Text {
+  times = trees.filter_map(tree => tree.lost_time())
+  if times.is_empty() { return "" }
+
+  total = as_milliseconds(times.sum(time => i128(time)))
+  "Lost parents cover {total} ms, which their callers may show as own time.\n"
 }
 
 fn own_times(trees: [Tree]) -> Text {

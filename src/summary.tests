@@ -210,10 +210,14 @@ test "a summary mentions lost parents exactly when there's a placeholder, with t
 test "a request that takes no time has nothing to list" {
   expect summarize([[sample("a", "x", 5, 5, "\u{1b}")]])
     == "=== Shape 1: \u{fffd}\n1 request, of 0 ms\n"
+      + "Lost parents cover 0 ms, which their callers may show as own time.\n"
 }
 
 test "totals can be too large for an Int" {
   ages = Interval { start: 0, end: 250_000_000_000_000_000 }
   request: List<Span> = [Span { ..sample("a", "", 0, 0), time: ages }]
   expect summarize(List.filled(40, request)).contains("10,000,000,000,000,000 ms  100%")
+
+  orphaned: List<Span> = [Span { ..request[0], parent: "x" }]
+  expect summarize(List.filled(40, orphaned)).contains("cover 10,000,000,000,000,000 ms,")
 }

@@ -241,3 +241,10 @@ pub fn Tree.trace(self) -> Str { @lineage.spans[0].trace }
 
 // A request lasts from its first start to its last end, even if that's after its root has ended.
 pub fn Tree.extent(self) -> Interval { hull(@lineage.spans.map(span => span.time)) }
+
+// Returns how long at least one placeholder is running, or none if the request has no placeholder.
+pub fn Tree.lost_time(self) -> Int? {
+  if @placeholders.is_empty() { return none }
+  extent = @extent()
+  extent.length() - own_time(extent, @placeholders.map(placeholder => placeholder.time))
+}
