@@ -332,3 +332,85 @@ test "overlapping lost parents count once, and adopted orphans not at all" with 
 
     """)
 }
+
+test "a span whose parent is zero is a root" with scenarios {
+  input = """
+    \{"trace":"r1","id":7,"parent":0,"service":"web","name":"GET /","start":0,"end":100}
+    \{"trace":"r1","id":8,"parent":7,"service":"db","name":"query","start":10,"end":50}
+    \{"trace":"r2","id":"a","parent":"0000000000000000","service":"web","name":"GET /","start":0,"end":60}
+    \{"trace":"r2","id":"b","parent":"0000000000000000","service":"web","name":"flush","start":20,"end":30}
+
+    """
+  report = """
+    4 spans in 2 requests of 2 shapes
+    Times are in ms. █ is own time, ░ is waiting for children, and · is a lost parent.
+
+    === Shape 1: web: GET /
+    1 request, of 100 ms
+    Most own time:
+      60 ms  60%  web: GET /
+      40 ms  40%  db: query
+
+    Request r1: 100 ms, 2 spans
+    start  total  own  waiting  timeline                run  operation
+        0    100   60       40  |██░░░░░░░░██████████|       web: GET / #7
+       10     40   40        0  |  ████████          |       └─ db: query #8
+
+    === Shape 2: web: GET /
+    1 request, of 60 ms
+    Most own time:
+      60 ms  86%  web: GET /
+      10 ms  14%  web: flush
+
+    Request r2: 60 ms, 2 spans
+    start  total  own  waiting  timeline                run  operation
+        0     60   60        0  |████████████████████|       web: GET / #a
+       20     10   10        0  |       ███          |       web: flush #b
+
+    """
+
+  with_tool(() => {
+    expect run_command("--width 20", input) == CommandResult { stdout: report }
+  })
+}
+
+test "a zero is a parent if a span has exactly that id, and 0x0 always is" with scenarios {
+  input = """
+    \{"trace":"r1","id":0,"service":"web","name":"GET /","start":0,"end":100}
+    \{"trace":"r1","id":1,"parent":0,"service":"db","name":"query","start":10,"end":50}
+    \{"trace":"r1","id":2,"parent":"00","service":"web","name":"flush","start":60,"end":70}
+    \{"trace":"r2","id":"a","parent":"0x0","service":"web","name":"ping","start":5,"end":5}
+
+    """
+  report = """
+    4 spans in 2 requests of 2 shapes
+    Times are in ms. █ is own time, ░ is waiting for children, and · is a lost parent.
+
+    === Shape 1: web: GET /
+    1 request, of 100 ms
+    Most own time:
+      60 ms  55%  web: GET /
+      40 ms  36%  db: query
+      10 ms   9%  web: flush
+
+    Request r1: 100 ms, 3 spans
+    start  total  own  waiting  timeline                run  operation
+        0    100   60       40  |██░░░░░░░░██████████|       web: GET / #0
+       10     40   40        0  |  ████████          |       └─ db: query #1
+       60     10   10        0  |            ██      |       web: flush #2
+
+    === Shape 2: web: ping
+    1 request, of 0 ms
+    Lost parents cover 0 ms, which their callers may show as own time.
+
+    Request r2: 0 ms, 1 span
+    start  total  own  waiting  timeline                run  operation
+        0      0    ?        ?  |·                   |       (lost parent #0x0)  [no plausible parent encloses all of its children]
+        0      0    0        0  |█                   |       └─ web: ping #a
+
+    """
+
+  with_tool(() => {
+    expect run_command("--width 20", input) == CommandResult { stdout: report }
+  })
+}
