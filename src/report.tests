@@ -1,5 +1,5 @@
 import random
-import ./samples { Sketch, in_request, sample }
+import ./samples { Sketch, in_request, is_zero_id, sample }
 import ./span { Span }
 
 fn report_on(records: [Span], slowest: Size? = none) -> List<u8> {
@@ -68,4 +68,25 @@ test "each distinct span has one row, in its own request" (drawn: List<(Trace, S
   }
 
   expect rows.sorted() == Set.of(records.map(span => "{span.trace} #{span.id}")).keys().sorted()
+}
+
+test "a root whose parent is zero is reported just as one with no parent is" (
+  drawn: List<(Trace, Sketch)>,
+) {
+  spans = Map
+    .of(
+      drawn,
+      ((trace, sketch)) => (
+        (trace, sketch.id),
+        Span { ..sketch.zero_like_span(), trace: trace.name },
+      ),
+    )
+    .values()
+  plain = spans.map(span => {
+    is_recorded = spans.any(other => other.trace == span.trace and other.id == span.parent)
+    is_root = span.parent is some(id) and is_zero_id(id) and not is_recorded
+    if is_root { Span { ..span, parent: none } } else { span }
+  })
+
+  expect report_on(spans).utf8_lossy() == report_on(plain).utf8_lossy()
 }

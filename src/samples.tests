@@ -47,6 +47,17 @@ pub fn distinct_spans(sketches: [Sketch]) -> List<Span> {
   Map.of(sketches, sketch => (sketch.id, sketch.span())).values()
 }
 
+// An id for each letter. The first three are all zeros, and the rest only look like zero.
+const zero_like_ids: List<Text> = ["0", "00", "0000000000000000", "0x0", "-0", "0.0", "01", "10"]
+
+// Returns the span with those ids in place of letters.
+pub fn Sketch.zero_like_span(self) -> Span {
+  parent = @parent.map(letter => zero_like_ids[Int(letter)])
+  Span { ..@span(), id: zero_like_ids[Int(@id)], parent }
+}
+
+pub fn is_zero_id(id: Str) -> Bool { zero_like_ids[..3].any(zero => zero == id) }
+
 pub fn in_request(trace: Str, spans: [Span]) -> List<Span> {
   spans.map(span => Span { ..span, trace })
 }

@@ -1,5 +1,5 @@
 import random
-import ./samples { Sketch, distinct_spans, sample }
+import ./samples { Sketch, distinct_spans, is_zero_id, sample }
 
 // Writes a tree as in "a(b c) ?x(d)", where ?x is the placeholder for x.
 fn outline(spans: [Span]) -> Text {
@@ -91,7 +91,8 @@ fn comes_first(a: Span, b: Span) -> Bool {
 fn model_parents(spans: [Span]) -> Map<Text, Text> {
   var named = Map<Text, Text>()
   for span in spans {
-    if span.parent is some(parent) { named[span.id] = parent }
+    parent = span.parent else continue
+    if not is_zero_id(parent) or spans.any(other => other.id == parent) { named[span.id] = parent }
   }
 
   var known = copy named
@@ -103,7 +104,8 @@ fn model_parents(spans: [Span]) -> Map<Text, Text> {
     }
   }
 
-  orphans = spans.filter(span => span.parent is some(id) and spans.all(other => other.id != id))
+  orphans =
+    spans.filter(span => named.get(span.id) is some(id) and spans.all(other => other.id != id))
   var guessed = copy known
   for orphan in orphans {
     lost = named[orphan.id]
@@ -133,7 +135,9 @@ fn model_parents(spans: [Span]) -> Map<Text, Text> {
 }
 
 test "every span gets the parent that a slow model gives it" (first: Sketch, others: List<Sketch>) {
-  spans = distinct_spans([first] + others)
+  sketches = [first] + others
+  zero_like = Map.of(sketches, sketch => (sketch.id, sketch.zero_like_span())).values()
+  spans = each(distinct_spans(sketches), zero_like)
   tree = Tree(spans)
   var parents = Map<Text, Text>()
   for node, place in tree.forest.places {
