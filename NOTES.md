@@ -1,7 +1,9 @@
 # Notes
 
 ## Open questions about the spec
-- **Is a parent of `0` lost?** Here it is, though some tracers give that to a root.
+- **Is a span whose id and parent are both `0` a plain root?** Here the request has a span with that
+  id, so it names itself. It's shown at the top level, but with the note that a loop was cut. A tracer
+  that numbers spans from 0 and gives roots the parent 0 would get that note on every request.
 
 ## Rules that must always hold
 1. Each distinct span appears once, however often it was recorded and whatever its parent is.
@@ -26,6 +28,9 @@
 - A span that names no parent is a root, and is never adopted. A request may have several.
 - Any recorded span of the request is a plausible parent, except those known to be below the lost
   parent. So if both a handler and the root above it enclose an orphan, neither adopts it.
+- `-0`, `0.0` and `0x0` are ordinary ids. An unquoted `00` isn't JSON, so its line is damaged.
+- Records are compared as they're written, so one with the parent `0` disagrees with one that has no
+  parent, or `"00"`.
 - A span encloses one that starts or ends at the same time. There's no allowance for clock skew.
 - Adoptions are judged on the records alone. If some would form a loop, all of those are refused.
 - An adopted orphan counts as its new parent's child: for waiting, for runs and for the shape.

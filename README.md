@@ -57,8 +57,12 @@ Name any number of files, or none (or `-`) for standard input. Each line is a sp
 ```
 
 Spans with the same `trace` are one request. `trace`, `id` and `parent` are strings or numbers.
-A root's `parent` is left out, null or empty. `service` is optional, and other fields are ignored.
-`start` and `end` are numbers or RFC 3339 timestamps, and are rounded to a microsecond.
+`service` is optional, and other fields are ignored. `start` and `end` are numbers or RFC 3339
+timestamps, and are rounded to a microsecond.
+
+A root's `parent` is left out, null or empty. It may also be just zeros, as in `0` or
+`"0000000000000000"`, unless the request has a span with exactly that id. So if a span whose id
+really was 0 is lost, its children show as roots.
 
 | Option | What it does |
 |-|-|

@@ -50,9 +50,36 @@ spec fn position_of(spans: [Span], id: Text?) -> Size? {
   Size.of(try spans.find_where(span => span.id == id))
 }
 
+// The spans as they were recorded, except that a parent of zeros is none unless a span has that id.
+pub spec fn without_zero_parents(spans: [Span]) -> [Span] {
+  spans.map(span => {
+    is_root = span.parent is some(id) and is_zeros(id) and not spans.any(other => other.id == id)
+    if is_root { Span { ..span, parent: none } } else { span }
+  })
+}
+
+fn is_zeros(id: Str) -> Bool { not id.is_empty() and id.bytes.all(byte => byte == '0') }
+
+// Some tracers give a root a parent of zeros. Only the whole request shows whether that's an id, so
+// it can't be decided as a line is read.
+fn clear_zero_parents(edit spans: List<Span>) {
+  claim spans == without_zero_parents(old spans)
+
+  var zero_ids = Set<Text>()
+  for span in spans {
+    if is_zeros(span.id) { zero_ids.add(span.id) }
+  }
+
+  for edit span in spans {
+    if span.parent is some(id) and is_zeros(id) and not zero_ids.has(id) { span.parent = none }
+  }
+}
+
 pub fn Lineage.new(take spans: List<Span>) -> Lineage {
   proved require spans.all_distinct(span => span.id)
-  claim is_permutation(result.spans, old spans)
+  claim is_permutation(result.spans, without_zero_parents(old spans))
+
+  clear_zero_parents(edit spans)
 
   // The id breaks ties, so that nothing depends on the order of the input.
   spans.sort_by(span => (span.time.start, -span.time.end, span.id[..]))

@@ -414,3 +414,27 @@ test "a zero is a parent if a span has exactly that id, and 0x0 always is" with 
     expect run_command("--width 20", input) == CommandResult { stdout: report }
   })
 }
+
+// Returns the record of the span "a", with the JSON value `parent`.
+fn record_with(parent: Str) -> Text {
+  `{"trace":"t","id":"a","name":"get","start":0,"end":1,"parent":` + parent + "}\n"
+}
+
+test "a number that equals zero but isn't written as just zeros names a parent" with scenarios {
+  parent = each("-0", "0.0", "0e0")
+  with_tool(() => {
+    expect run_command("", input: record_with(parent)).stdout.contains("(lost parent #{parent})")
+  })
+}
+
+test "records that write a root's parent differently still disagree" with scenarios {
+  other = each("null", `"00"`)
+  with_tool(() => {
+    expect run_command("", input: record_with("0") + record_with(other)) == CommandResult {
+      exit_code: 1,
+      stdout: run_command("", input: record_with("null")).stdout,
+      stderr: "spantree: -:2: span a of request t differs from an earlier record of it, "
+        + "and only the longest is kept\n",
+    }
+  })
+}

@@ -1,5 +1,6 @@
 // Puts the whole report together: each shape's summary, followed by its waterfalls.
 import ./collection { Collection }
+import ./lineage { without_zero_parents }
 import ./runs { MinRun, find_runs }
 import ./shapes { Group, group_by_shape }
 import ./summary { summary }
@@ -13,7 +14,10 @@ pub data Settings { min_run: MinRun, style: Style, slowest: Size? = none }
 // The tree has each of the request's spans once, and no others.
 spec fn is_tree_of(collection: Collection, trace: Text, tree: Tree) -> Bool {
   collection.requests.get(trace) is some(spans)
-    and is_permutation(tree.lineage.spans, spans.entry_list().map(entry => entry.value))
+    and is_permutation(
+      tree.lineage.spans,
+      without_zero_parents(spans.entry_list().map(entry => entry.value)),
+    )
 }
 
 // Passes the report to `add` a piece at a time.

@@ -5,7 +5,7 @@ import ./adoption {
 import ./forest { Forest, forest_has_no_loop }
 import ./interval { Interval, hull, is_hull }
 import ./kind { Kind }
-import ./lineage { Lineage, recorded_parents }
+import ./lineage { Lineage, recorded_parents, without_zero_parents }
 import ./loops { is_loop, is_on_a_loop }
 import ./own_time { idle_count, own_time }
 import ./span { Span }
@@ -78,7 +78,7 @@ pub fn Tree.new(take spans: List<Span>) -> Tree {
   proved require spans.all_distinct(span => span.id)
 
   // With the forest's claims, this says that a walk of the tree meets each span once.
-  claim is_permutation(result.lineage.spans, old spans)
+  claim is_permutation(result.lineage.spans, without_zero_parents(old spans))
 
   lineage = Lineage(spans)
   var parents = lineage.forest.parents()

@@ -58,6 +58,12 @@ test "a loop of parents is cut at the span that starts first" {
     == "b(a(c))"
 }
 
+test "a span whose id and parent are both 0 names itself, and is no other zero's parent" {
+  spans = [sample("0", "0", 0, 9), sample("a", "0", 1, 2), sample("b", "00", 3, 4)]
+  expect outline(spans) == "0(a) b"
+  expect Tree(spans).lineage.spans[0].parent == "0"
+}
+
 test "own time leaves out children, but not grandchildren that outlast them" {
   tree = Tree([sample("a", "", 0, 100), sample("b", "a", 10, 40), sample("c", "b", 30, 120)])
   expect [tree.own_time(0), tree.own_time(1), tree.own_time(2)] == [70_000, 20_000, 90_000]
