@@ -17,6 +17,7 @@
 8. The saving for one kind of call in one request is never more than the request's length, and never
    less than that of its best single run.
 9. A summary mentions lost parents exactly when its requests have a placeholder.
+10. A request with 100,000 runs or placeholders, overlapping in any way, takes only seconds.
 
 ## Other rules
 - The input is JSON Lines.

@@ -149,7 +149,8 @@ They also check that the printed report has one row for each span, and doesn't d
 of the records or on which file each is in. Parsing, similar names, the rest of a summary, the bars
 and the options are mostly tested by examples. A script runs 100,000 spans that are wide, deep,
 looping or all orphans. Another checks that the time stays short for 16 arrangements of times and
-parents. Speed is only tested.
+parents, and a third for 100,000 runs and placeholders that overlap in five ways. Speed is only
+tested.
 
 **Checked at run time:** that a span doesn't end before it starts, and that its times are in range.
 A line that breaks either is skipped with a warning. Indexes and arithmetic that the compiler can't
