@@ -102,7 +102,7 @@ A million spans take about 5 seconds and 1 GB of memory.
 
 ## What's proved, and what's tested
 The proofs are about calls that return, so they don't rule out a crash. They start from what the
-parser makes of a line, and stop at the tree and the runs that are handed over to be drawn.
+parser makes of a line, and stop at the trees, runs and figures that are handed over to be drawn.
 
 **Reading**
 - Records are gathered with one span for each trace and id, and adding one never loses another span.
@@ -118,39 +118,47 @@ That every line of every file is read, and that a warning reaches standard error
 - A walk of a request's tree meets each of its spans exactly once, and no span is its own ancestor.
 - A span whose parent was recorded is below that parent. The one exception is the first span on a
   loop of recorded parents, which is at the top level. A span that names no parent is there too.
+- A parent of just zeros counts as no parent exactly when no span of the request has that id.
 - The orphans of a lost parent are adopted exactly when one span is the only plausible parent that
   encloses each of them, and adopting them makes no loop. Otherwise they're below its placeholder.
 - There's a placeholder only for a lost parent whose orphans weren't adopted, and only one. It
   covers just their times, and the reason that it gives is true.
 - Own time is exactly the number of microseconds in a span when none of its children was running,
   so it's never negative.
+- The time that a request's lost parents cover is exactly the number of microseconds when at least
+  one of its placeholders is running.
 
 That the walk lists each span's descendants right after it, and siblings in order, is only tested.
+So is which ids count as just zeros.
 
 **Runs**
 - A run has enough calls. They're children of one parent, have their spans' own kinds and times, and
   are of one kind. Each ends before the next starts, or just as it does.
 - No span is in two runs, or twice in one. No call in a run overlaps a similar sibling.
+- Given how long each run lasts and what it saves, their combined saving is the largest sum that can
+  be made with no two that overlap. It's never less than that of the best run, or more than any
+  stretch of time that has all their calls, such as their request.
 
 That every run is found, and is as long as it can be, is only tested. So are which names count as
-one kind, and the estimate of the saving.
+one kind, how long one run lasts and what it saves.
 
 **The report**
 - Every request is in exactly one group.
 - Without `--slowest`, one waterfall is drawn for each request, from a tree of just its spans.
 - Each waterfall is drawn with the runs of its own tree.
+- The line on lost parents is made exactly when one of a summary's requests has a placeholder.
 
-That a group's requests have one shape, the order of groups and requests, and all the text that's
-printed are only tested.
+That a group's requests have one shape, the order of groups and requests, a summary's totals over
+its requests and kinds, and all the text that's printed are only tested.
 
-**The tests** compare parents, own times, runs, shapes and the summary's own times with slow models,
-on generated spans. They read generated waterfalls back, and check each row's times, parent and run.
-They also check that the printed report has one row for each span, and doesn't depend on the order
-of the records or on which file each is in. Parsing, similar names, the rest of a summary, the bars
-and the options are mostly tested by examples. A script runs 100,000 spans that are wide, deep,
-looping or all orphans. Another checks that the time stays short for 16 arrangements of times and
-parents, and a third for 100,000 runs and placeholders that overlap in five ways. Speed is only
-tested.
+**The tests** compare parents, own times, runs, shapes and the summary's own times, savings and line
+on lost parents with slow models, on generated spans. They read generated waterfalls back, and check
+each row's times, parent and run. They also check that the printed report has one row for each span,
+and doesn't depend on the order of the records or on which file each is in. Parsing, similar names,
+the rest of a summary, the bars and the options are mostly tested by examples. A script runs 100,000
+spans that are wide, deep, looping or all orphans. Another checks that the time stays short for 16
+arrangements of times and parents, and a third for 100,000 runs and placeholders that overlap in
+five ways. Speed is only tested.
 
 **Checked at run time:** that a span doesn't end before it starts, and that its times are in range.
 A line that breaks either is skipped with a warning. Indexes and arithmetic that the compiler can't

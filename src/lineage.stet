@@ -70,7 +70,17 @@ fn clear_zero_parents(edit spans: List<Span>) {
     if is_zeros(span.id) { zero_ids.add(span.id) }
   }
 
-  for edit span in spans {
+  prove every id: Text {
+    zero_ids.has(id) == (is_zeros(id) and spans.any(span => span.id == id))
+  }
+
+  spec recorded = spans
+  for at, edit span in spans {
+    invariant spans.size == recorded.size
+    invariant every node, each in spans {
+      each == if node < at { without_zero_parents(recorded)[node] } else { recorded[node] }
+    }
+
     if span.parent is some(id) and is_zeros(id) and not zero_ids.has(id) { span.parent = none }
   }
 }

@@ -28,6 +28,14 @@ pub fn Run.saving(self) -> Int {
 // Estimates what batching would save in one request. Shortening two runs that overlap only helps
 // once, so this is the largest sum of savings from runs that don't.
 pub fn combined_saving(runs: [Run]) -> Int {
+  // It's never less than one run saves, or more than any stretch of time that has all the calls.
+  claim every run in runs { run.saving() <= result }
+  claim every window: Interval {
+    if runs.all(run => run.calls.all(call => window.encloses(call.time))) {
+      result <= window.length()
+    }
+  }
+
   best_saving(runs.map(run => Chance { time: run.time(), saving: run.saving() }))
 }
 

@@ -37,6 +37,8 @@ fn durations(trees: [Tree]) -> Text {
 
 // The records can't say who waited for a lost parent, so its time may be in any span's own time.
 fn lost_parents(trees: [Tree]) -> Text {
+  claim result.is_empty() == trees.all(tree => tree.placeholders.is_empty())
+
   times = trees.filter_map(tree => tree.lost_time())
   if times.is_empty() { return "" }
 

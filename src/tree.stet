@@ -244,6 +244,13 @@ pub fn Tree.extent(self) -> Interval { hull(@lineage.spans.map(span => span.time
 
 // Returns how long at least one placeholder is running, or none if the request has no placeholder.
 pub fn Tree.lost_time(self) -> Int? {
+  spec times = @placeholders.map(placeholder => placeholder.time)
+  claim (result is none) == @placeholders.is_empty()
+  claim every time in times { @extent().encloses(time) }
+  claim if result is some(covered) {
+    covered == @extent().length() - idle_count(times, @extent().start, @extent().end)
+  }
+
   if @placeholders.is_empty() { return none }
   extent = @extent()
   extent.length() - own_time(extent, @placeholders.map(placeholder => placeholder.time))
