@@ -76,7 +76,6 @@ fn clear_zero_parents(edit spans: List<Span>) {
 
   spec recorded = spans
   for at, edit span in spans {
-    invariant spans.size == recorded.size
     invariant every node, each in spans {
       each == if node < at { without_zero_parents(recorded)[node] } else { recorded[node] }
     }

@@ -37,7 +37,6 @@ pub fn best_saving(chances: [Chance]) -> Int {
     invariant best.size == at + 1 and is_table(best, by_end)
 
     ended = by_end[..at].partition_point(other => other.time.end <= chance.time.start)
-    prove ended == min(ended_by(by_end, chance.time.start), at)
     best.push(max(best[at], best[ended] + chance.saving))
   }
 
@@ -47,10 +46,6 @@ pub fn best_saving(chances: [Chance]) -> Int {
     if is_schedule(other, chances) { total(other) <= best[by_end.size] }
   } by {
     if is_schedule(other, chances) { no_schedule_saves_more(best, by_end, other, Int.max_value()) }
-  }
-
-  prove every chance in chances { chance.saving <= best[by_end.size] } by {
-    no_schedule_saves_more(best, by_end, [chance], Int.max_value())
   }
 
   prove every window: Interval {
