@@ -2,8 +2,8 @@
 
 ## Open questions about the spec
 - **Is a span whose id and parent are both `0` a plain root?** Here the request has a span with that
-  id, so it names itself. It's shown at the top level, but with the note that a loop was cut. A tracer
-  that numbers spans from 0 and gives roots the parent 0 would get that note on every request.
+  id, so it names itself. It's shown at the top level, but with the note that a loop was cut. A
+  tracer that numbers spans from 0 and gives roots the parent 0 would get that on every request.
 
 ## Rules that must always hold
 1. Each distinct span appears once, however often it was recorded and whatever its parent is.
