@@ -1,9 +1,9 @@
 # Notes
 
 ## Open questions about the spec
-- **Is a span whose id and parent are both `0` a plain root?** Here the request has a span with that
-  id, so it names itself. It's shown at the top level, but with the note that a loop was cut. A
-  tracer that numbers spans from 0 and gives roots the parent 0 would get that on every request.
+- **Should a page's line on lost parents count time outside the entry?** Here it does: it's the mean
+  of the figure that a shape adds up. So a lost parent's work after the page has answered counts,
+  though no row can show that as path time, and the figure can be more than the page time.
 
 ## Rules that must always hold
 1. Each distinct span appears once, however often it was recorded and whatever its parent is.
@@ -15,9 +15,13 @@
 6. The report doesn't depend on the order of the records, or on which file each is in.
 7. No record is dropped without a warning, unless it repeats another or `--request` leaves it out.
 8. The saving for one kind of call in one request is never more than the request's length, and never
-   less than that of its best single run.
+   less than that of its best single run. In a page it's never more than the page time, and a run is
+   just its calls that are on the path uncut, so it may save less than its own line says.
 9. A summary mentions lost parents exactly when its requests have a placeholder.
 10. A request with 100,000 runs or placeholders, overlapping in any way, takes only seconds.
+11. A request's path times are never negative, and add up exactly to its page time.
+12. Every request is in exactly one page.
+13. A request of 100,000 spans, however deep or wide, takes only seconds in either report.
 
 ## Other rules
 - The input is JSON Lines.
@@ -30,6 +34,8 @@
 - Any recorded span of the request is a plausible parent, except those known to be below the lost
   parent. So if both a handler and the root above it enclose an orphan, neither adopts it.
 - `-0`, `0.0` and `0x0` are ordinary ids. An unquoted `00` isn't JSON, so its line is damaged.
+- A span whose parent is just zeros and is its own id is a plain root, with no note. Other spans
+  that name that id are its children.
 - Records are compared as they're written, so one with the parent `0` disagrees with one that has no
   parent, or `"00"`.
 - A span encloses one that starts or ends at the same time. There's no allowance for clock skew.
@@ -59,6 +65,17 @@
 - "Up to N in a row" and "in N requests" count every run, even one that adds nothing to the saving.
 - "Batching might save" lists every kind of call that has a run, the largest saving first. In both
   lists, ties go by the service and then the name.
+- Pages are listed by their total page time, largest first, and their requests by page time, longest
+  first, and then by trace. Ties between pages or kinds go by the service and then the name.
+- A waterfall's title gives the request's whole length, even where its page time is shorter.
+- In a page, every placeholder has the kind `(lost parent)`, with no service. A recorded span with
+  that name and no service is of the same kind.
+- Children are compared by their cut ends, so of those that outlive a row's stretch, the path takes
+  the one listed first. A child with no length is off the path, and doesn't count in a page's run.
+- A page's means are rounded down to a microsecond, but its order and percentages use exact totals.
+  `(others)` is last however large it is, and is used even for one kind.
+- A page's "up to N in a row" and "in N requests" count only the calls and runs that the path keeps,
+  over all of its requests.
 - A cell of a bar shows waiting only if that took more than half of the span's time in the cell.
 - Times may be up to about 8,000 years either side of zero. Blank lines are ignored.
 - Control characters in the input are printed as U+FFFD. `NO_COLOR` turns color off.
