@@ -61,7 +61,7 @@ Spans with the same `trace` are one request. `trace`, `id` and `parent` are stri
 timestamps, and are rounded to a microsecond.
 
 A root's `parent` is left out, null or empty. It may also be just zeros, as in `0` or
-`"0000000000000000"`, unless the request has a span with exactly that id. So if a span whose id
+`"0000000000000000"`, unless another span of the request has exactly that id. So if a span whose id
 really was 0 is lost, its children show as roots.
 
 | Option | What it does |
@@ -118,7 +118,7 @@ That every line of every file is read, and that a warning reaches standard error
 - A walk of a request's tree meets each of its spans exactly once, and no span is its own ancestor.
 - A span whose parent was recorded is below that parent. The one exception is the first span on a
   loop of recorded parents, which is at the top level. A span that names no parent is there too.
-- A parent of just zeros counts as no parent exactly when no span of the request has that id.
+- A parent of just zeros counts as no parent exactly when no other span of the request has that id.
 - The orphans of a lost parent are adopted exactly when one span is the only plausible parent that
   encloses each of them, and adopting them makes no loop. Otherwise they're below its placeholder.
 - There's a placeholder only for a lost parent whose orphans weren't adopted, and only one. It

@@ -50,10 +50,12 @@ spec fn position_of(spans: [Span], id: Text?) -> Size? {
   Size.of(try spans.find_where(span => span.id == id))
 }
 
-// The spans as they were recorded, except that a parent of zeros is none unless a span has that id.
+// The spans as they were recorded, but a parent of zeros is none unless another span has that id.
 pub spec fn without_zero_parents(spans: [Span]) -> [Span] {
   spans.map(span => {
-    is_root = span.parent is some(id) and is_zeros(id) and not spans.any(other => other.id == id)
+    is_root = span.parent is some(id)
+      and is_zeros(id)
+      and (id == span.id or not spans.any(other => other.id == id))
     if is_root { Span { ..span, parent: none } } else { span }
   })
 }
@@ -80,7 +82,9 @@ fn clear_zero_parents(edit spans: List<Span>) {
       each == if node < at { without_zero_parents(recorded)[node] } else { recorded[node] }
     }
 
-    if span.parent is some(id) and is_zeros(id) and not zero_ids.has(id) { span.parent = none }
+    if span.parent is some(id) and is_zeros(id) and (id == span.id or not zero_ids.has(id)) {
+      span.parent = none
+    }
   }
 }
 

@@ -415,6 +415,44 @@ test "a zero is a parent if a span has exactly that id, and 0x0 always is" with 
   })
 }
 
+test "a span that names itself is a plain root only if its id is zeros" with scenarios {
+  input = """
+    \{"trace":"r1","id":0,"parent":0,"service":"web","name":"GET /","start":0,"end":100}
+    \{"trace":"r1","id":1,"parent":0,"service":"db","name":"query","start":10,"end":50}
+    \{"trace":"r2","id":7,"parent":7,"service":"web","name":"GET /","start":0,"end":60}
+
+    """
+  report = """
+    3 spans in 2 requests of 2 shapes
+    Times are in ms. █ is own time, ░ is waiting for children, and · is a lost parent.
+
+    === Shape 1: web: GET /
+    1 request, of 100 ms
+    Most own time:
+      60 ms  60%  web: GET /
+      40 ms  40%  db: query
+
+    Request r1: 100 ms, 2 spans
+    start  total  own  waiting  timeline                run  operation
+        0    100   60       40  |██░░░░░░░░██████████|       web: GET / #0
+       10     40   40        0  |  ████████          |       └─ db: query #1
+
+    === Shape 2: web: GET /
+    1 request, of 60 ms
+    Most own time:
+      60 ms  100%  web: GET /
+
+    Request r2: 60 ms, 1 span
+    start  total  own  waiting  timeline                run  operation
+        0     60   60        0  |████████████████████|       web: GET / #7  [cut from #7 to break a loop]
+
+    """
+
+  with_tool(() => {
+    expect run_command("--width 20", input) == CommandResult { stdout: report }
+  })
+}
+
 // Returns the record of the span "a", with the JSON value `parent`.
 fn record_with(parent: Str) -> Text {
   `{"trace":"t","id":"a","name":"get","start":0,"end":1,"parent":` + parent + "}\n"

@@ -83,7 +83,8 @@ test "a root whose parent is zero is reported just as one with no parent is" (
     )
     .values()
   plain = spans.map(span => {
-    is_recorded = spans.any(other => other.trace == span.trace and other.id == span.parent)
+    is_recorded =
+      spans.any(other => other != span and other.trace == span.trace and other.id == span.parent)
     is_root = span.parent is some(id) and is_zero_id(id) and not is_recorded
     if is_root { Span { ..span, parent: none } } else { span }
   })

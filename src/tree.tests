@@ -58,10 +58,10 @@ test "a loop of parents is cut at the span that starts first" {
     == "b(a(c))"
 }
 
-test "a span whose id and parent are both 0 names itself, and is no other zero's parent" {
+test "a span whose id and parent are both 0 is a root, and is no other zero's parent" {
   spans = [sample("0", "0", 0, 9), sample("a", "0", 1, 2), sample("b", "00", 3, 4)]
   expect outline(spans) == "0(a) b"
-  expect Tree(spans).lineage.spans[0].parent == "0"
+  expect Tree(spans).lineage.spans[0].parent is none
 }
 
 test "own time leaves out children, but not grandchildren that outlast them" {
@@ -98,7 +98,9 @@ fn model_parents(spans: [Span]) -> Map<Text, Text> {
   var named = Map<Text, Text>()
   for span in spans {
     parent = span.parent else continue
-    if not is_zero_id(parent) or spans.any(other => other.id == parent) { named[span.id] = parent }
+    if not is_zero_id(parent) or spans.any(other => other != span and other.id == parent) {
+      named[span.id] = parent
+    }
   }
 
   var known = copy named
