@@ -2,6 +2,7 @@
 import decimal
 import printf
 import unicode
+import ./critical_path { critical_path }
 import ./interval { as_milliseconds }
 import ./runs { Run }
 import ./span { Span, label }
@@ -11,21 +12,26 @@ import ./tree { Tree }
 // Deeper rows give their depth as a number, or the output would grow with the depth squared.
 const max_indent = 40
 
-const headings: List<Text> = ["start", "total", "own", "waiting", "timeline", "run", "operation"]
+const time_headings: List<Text> = ["start", "total", "own", "waiting"]
+const other_headings: List<Text> = ["timeline", "run", "operation"]
 
 pub data Style { width: Width, has_color: Bool = false }
 
-pub fn waterfall(tree: Tree, runs: [Run], style: Style) -> Text {
+pub fn waterfall(tree: Tree, runs: [Run], style: Style, shows_path: Bool = false) -> Text {
   timeline = Timeline { extent: tree.extent(), width: style.width }
   places = places_needed(tree)
   marks = run_marks(runs)
-  var rows: List<List<Text>> = [headings], branches = Branches {}
+  path = if shows_path { path_cells(tree, places) } else { Map<Size, Text>() }
+  right_aligned = if shows_path { time_headings + ["path"] } else { time_headings }
+  var rows: List<List<Text>> = [right_aligned + other_headings], branches = Branches {}
   for node in tree.forest.order {
+    var cells = timing_cells(tree, node, timeline, places)
+    if shows_path { cells.insert(time_headings.size, path.get(node) else "") }
     operation = branches.next(tree, node) + describe(tree, node)
-    rows.push(timing_cells(tree, node, timeline, places) + [marks.get(node) else "", operation])
+    rows.push(cells + [marks.get(node) else "", operation])
   }
 
-  table = unicode.format_table(rows, [:right, :right, :right, :right])
+  table = unicode.format_table(rows, right_aligned.map(_ => unicode.Align.right))
   lines = table.lines()
   var text = "{title(tree)}\n{lines[0]}\n"
   for row, node in tree.forest.order {
@@ -88,6 +94,11 @@ fn timing_cells(tree: Tree, node: Size, timeline: Timeline, places: decimal.Plac
   own = tree.own_time(node)
   bar = timeline.span_bar(time, tree.child_times(node))
   [start, total, cell(own, places), cell(time.length() - own, places), bar]
+}
+
+// Returns the path time of each node that's on the critical path.
+fn path_cells(tree: Tree, places: decimal.Places) -> Map<Size, Text> {
+  Map.of(critical_path(tree), step => (step.node, cell(step.path_time, places)))
 }
 
 fn cell(micros: Int, places: decimal.Places) -> Text {

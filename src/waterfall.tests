@@ -26,6 +26,18 @@ test "each row has a span's times, its bar and its place in the tree" {
     """
 }
 
+test "the path column is blank for a row off the path, and 0 for one that only waits" {
+  tree = Tree([sample("a", "", 0, 100), sample("b", "a", 0, 100), sample("c", "a", 10, 60)])
+  expect waterfall(tree, [], Style { width: 10 }, shows_path: true) == """
+    Request t: 100 ms, 3 spans
+    start  total  own  waiting  path  timeline      run  operation
+        0    100    0      100     0  |░░░░░░░░░░|       work #a
+        0    100  100        0   100  |██████████|       ├─ work #b
+       10     50   50        0        | █████    |       └─ work #c
+
+    """
+}
+
 test "lost parents, loops and late children are pointed out" {
   spans = [sample("a", "b", 0, 40), sample("b", "a", 30, 50), sample("c", "x", 70, 100)]
   expect draw(spans) == """
@@ -163,5 +175,31 @@ test "the rows read back as the tree, with each span's times and run" (
 
     run = runs.find_where(run => run.calls.any(call => call.node == node))
     expect row.mark == if run is some(number) { "»{number + 1}" } else { "" }
+  }
+}
+
+test "the path column reads back as the path, adds up to the page time, and changes nothing else" (
+  first: Sketch,
+  others: List<Sketch>,
+) {
+  tree = Tree(distinct_spans([first] + others))
+  runs = find_runs(tree, 2)
+  plain = waterfall(tree, runs, Style { width: 10 })
+  lines = waterfall(tree, runs, Style { width: 10 }, shows_path: true).lines()
+  rows = lines.filter(line => line.contains("|")).map(line => read_row(line))
+  steps = critical_path(tree)
+  for at, node in tree.forest.order {
+    expect rows[at].times[4..]
+      == steps.filter(step => step.node == node).map(step => some(step.path_time))
+  }
+
+  expect rows.flat_map(row => row.times[4..].filter_map(time => time)).sum() == rows[0].times[1]
+
+  from = lines[1].find_bytes("waiting") else panic("there's a heading")
+  to = lines[1].find_bytes("  timeline") else panic("there's a heading")
+  for at, line in lines {
+    is_in_table = 1 <= at <= rows.size + 1
+    without_path = if is_in_table { line[..from + "waiting".size] + line[to..] } else { "{line}" }
+    expect without_path == plain.lines()[at]
   }
 }
