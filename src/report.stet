@@ -1,8 +1,9 @@
 // Puts the whole report together: each shape's summary, followed by its waterfalls.
 import ./collection { Collection }
+import ./groups { Group }
 import ./lineage { without_zero_parents }
 import ./runs { MinRun, find_runs }
-import ./shapes { Group, group_by_shape }
+import ./shapes { group_by_shape }
 import ./summary { summary }
 import ./timeline { Fill }
 import ./tree { Tree }

@@ -1,4 +1,5 @@
 // Groups requests by the shape of their trees.
+import ./groups { Group, group_by_keys, is_partition }
 import ./kind { Kind }
 import ./tree { Tree }
 
@@ -30,40 +31,14 @@ fn as_set(take ids: List<ShapeId>) -> List<ShapeId> {
   ids
 }
 
-// The requests of one shape, slowest first.
-pub data Group { trees: List<Tree> }
-
 // The group that took the most time in all comes first. Traces break ties.
 pub fn group_by_shape(take trees: List<Tree>) -> List<Group> {
-  // Every request is in exactly one group, and no group is empty.
-  claim every tree: Tree {
-    result.sum(group => group.trees.count_of(tree)) == (old trees).count_of(tree)
-  }
-
-  claim every tree in old trees {
-    any group in result {
-      any each in group.trees { identical(each, tree) }
-    }
-  }
-
-  claim result.sum(group => group.trees.size) == (old trees).size
-  claim every group in result { group.trees.size > 0 }
+  claim is_partition(result, old trees)
 
   trees.sort_by(tree => (-tree.extent().length(), tree.trace()))
-  var catalog = Catalog {}, groups = List<Group>(), positions = Map<List<ShapeId>, Size>()
-  spec sorted = trees
-  for done, tree in take trees {
-    invariant every each: Tree {
-      groups.sum(group => group.trees.count_of(each)) == sorted[..done].count_of(each)
-    }
-
-    invariant groups.sum(group => group.trees.size) == done
-
-    at = positions.get_or_insert(catalog.classify(tree), groups.size)
-    if at == groups.size { groups.push(Group { trees: [] }) }
-    groups[at].trees.push(tree)
-  }
-
+  var catalog = Catalog {}
+  shapes = trees.map(tree => catalog.classify(tree))
+  var groups = group_by_keys(trees, shapes)
   groups.sort_by(group => -group.trees.sum(tree => i128(tree.extent().length())))
 
   groups
