@@ -242,6 +242,8 @@ pub fn Tree.trace(self) -> Str { @lineage.spans[0].trace }
 // The entry is the first row of the request's waterfall.
 pub fn Tree.entry(self) -> Size { @forest.order[0] }
 
+pub fn Tree.page_time(self) -> Int { @time(@entry()).length() }
+
 // A request lasts from its first start to its last end, even if that's after its root has ended.
 pub fn Tree.extent(self) -> Interval { hull(@lineage.spans.map(span => span.time)) }
 
