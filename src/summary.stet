@@ -13,7 +13,8 @@ const listed_operations = 3
 pub fn summary(number: Int, trees: [Tree], runs: [List<Run>]) -> Text {
   require trees.size > 0, runs.size == trees.size
 
-  "=== Shape {number}: {title(trees[0])}\n{durations(trees)}\n"
+  lengths = trees.map(tree => tree.extent().length())
+  "=== Shape {number}: {title(trees[0])}\n{durations(lengths)}\n"
     + lost_parents(trees)
     + own_times(trees)
     + repeated_calls(runs)
@@ -26,13 +27,18 @@ fn title(tree: Tree) -> Text {
   printf.replace_control_chars(Kind.of(tree.lineage.spans[first]).label())
 }
 
-fn durations(trees: [Tree]) -> Text {
-  lengths = trees.map(tree => tree.extent().length())
+// There's a length for each request, longest first.
+pub fn durations(lengths: [Int]) -> Text {
   slowest = as_milliseconds(lengths[0])
-  if trees.size == 1 { return "1 request, of {slowest} ms" }
+  if lengths.size == 1 { return "1 request, of {slowest} ms" }
 
-  median = (lengths[(trees.size - 1) / 2] + lengths[trees.size / 2]) / 2
-  "{trees.size.with_commas()} requests, median {as_milliseconds(median)} ms, slowest {slowest} ms"
+  median = (lengths[(lengths.size - 1) / 2] + lengths[lengths.size / 2]) / 2
+  "{lengths.size.with_commas()} requests, median {as_milliseconds(median)} ms, slowest {slowest} ms"
+}
+
+pub fn percentage(part: i128, whole: i128) -> Text {
+  percent = part.mul_div(100, whole, :half_up) else panic("the whole has this part in it")
+  "{percent}%"
 }
 
 // The records can't say who waited for a lost parent, so its time may be in any span's own time.
@@ -59,8 +65,8 @@ fn own_times(trees: [Tree]) -> Text {
     .filter(entry => entry.value > 0)
     .sorted_by(entry => (-entry.value, entry.key))
   rows = ranked.first_items(listed_operations).map(entry => {
-    percent = entry.value.mul_div(100, whole, :half_up) else panic("the whole has this part in it")
-    row: List<Text> = ["", "{as_milliseconds(entry.value)} ms", "{percent}%", entry.key.label()]
+    percent = percentage(entry.value, whole)
+    row: List<Text> = ["", "{as_milliseconds(entry.value)} ms", percent, entry.key.label()]
     row
   })
 

@@ -1,0 +1,91 @@
+// Says what the requests of one page waited for.
+import printf
+import unicode
+import ./critical_path { Step, critical_path }
+import ./interval { as_milliseconds }
+import ./kind { Kind }
+import ./pages { page_of, row_kind, total_page_time }
+import ./summary { durations, percentage }
+import ./tree { Tree }
+
+// The trees are in order of page time, longest first.
+pub fn page_summary(number: Int, trees: [Tree]) -> Text {
+  require trees.size > 0
+
+  title = printf.replace_control_chars(page_of(trees[0]).label())
+  paths = trees.map(tree => critical_path(tree))
+  "=== Page {number}: {title}\n{durations(trees.map(tree => tree.page_time()))}\n"
+    + lost_parents(trees)
+    + path_times(trees, paths)
+}
+
+// Each list has means over all of the requests, and over this many of the slowest.
+fn slowest_tenth(requests: Size) -> Size { requests.ceil_div(10) }
+
+// It's rounded down to a microsecond.
+fn mean(total: i128, requests: Size) -> Text { "{as_milliseconds(total / requests)} ms" }
+
+// The records can't say who waited for a lost parent, so its time may be in any row's path time.
+fn lost_parents(trees: [Tree]) -> Text {
+  times = trees.filter_map(tree => tree.lost_time())
+  if times.is_empty() { return "" }
+
+  covered = mean(times.sum(time => i128(time)), trees.size)
+  "Lost parents cover {covered} per request, which their callers may show as path time.\n"
+}
+
+// A time that's added up over all of a page's requests, and over its slowest tenth.
+data Totals { all: i128 = 0, slowest: i128 = 0 }
+
+fn path_times(trees: [Tree], paths: [List<Step>]) -> Text {
+  slow_count = slowest_tenth(trees.size)
+  var totals = Map<Kind, Totals>()
+  for rank, tree in trees {
+    for step in paths[rank] {
+      edit total = totals.get_or_insert(row_kind(tree, step.node), Totals {})
+      total.all += step.path_time
+      if rank < slow_count { total.slowest += step.path_time }
+    }
+  }
+
+  whole = Totals { all: total_page_time(trees), slowest: total_page_time(trees[..slow_count]) }
+  rows = listed_kinds(totals, whole).map(((label, total)) => {
+    row: List<Text> = [
+      "",
+      mean(total.all, trees.size),
+      percentage(total.all, whole.all),
+      mean(total.slowest, slow_count),
+      percentage(total.slowest, whole.slowest),
+      label,
+    ]
+
+    row
+  })
+
+  if rows.is_empty() {
+    ""
+  } else {
+    "Critical path, mean of all and of the slowest {slow_count.with_commas()}:\n"
+      + unicode.format_table(rows, [:left, :right, :right, :right, :right])
+  }
+}
+
+// Returns the kinds that have path time, with those under 1% of both wholes added up at the end.
+fn listed_kinds(totals: Map<Kind, Totals>, whole: Totals) -> List<(Text, Totals)> {
+  ranked = totals.entry_list()
+    .filter(entry => entry.value.all > 0)
+    .sorted_by(entry => (-entry.value.all, entry.key))
+  var listed = List<(Text, Totals)>(), others = Totals {}
+  for entry in ranked {
+    total = entry.value
+    if 100 * total.all < whole.all and 100 * total.slowest < whole.slowest {
+      others.all += total.all
+      others.slowest += total.slowest
+    } else {
+      listed.push((entry.key.label(), total))
+    }
+  }
+
+  if others.all > 0 { listed.push(("(others)", others)) }
+  listed
+}

@@ -1,0 +1,131 @@
+import ./interval { Interval, Time }
+import ./samples { Sketch, distinct_spans, sample }
+import ./span { Span }
+
+fn summarize(requests: [List<Span>]) -> Text {
+  page_summary(1, requests.map(spans => Tree(spans)).sorted_by(tree => -tree.page_time()))
+}
+
+// Returns a request whose root makes these calls in turn. The times are in microseconds.
+fn visit(page_time: Int, calls: [(Str, Int)] = []) -> List<Span> {
+  var spans = List<Span>(), now = 0
+  for (name, length) in calls {
+    time = Interval { start: Time(now), end: Time(now + length) }
+    spans.push(Span { ..sample("{spans.size}", "root", 0, 0, name), time })
+    now += length
+  }
+
+  time = Interval { start: 0, end: Time(page_time) }
+  spans + [Span { ..sample("root", "", 0, 0, "page"), time }]
+}
+
+test "a kind is listed from exactly 1%, and the others come last however much they add up to" {
+  calls = [("one", 1000), ("less", 999), ("also", 999)]
+  expect summarize([visit(100_000, calls)]) == """
+    === Page 1: page
+    1 request, of 100 ms
+    Critical path, mean of all and of the slowest 1:
+      97.002 ms  97%  97.002 ms  97%  page
+           1 ms   1%       1 ms   1%  one
+       1.998 ms   2%   1.998 ms   2%  (others)
+
+    """
+}
+
+test "1% of either all the requests or the slowest is enough to be listed" {
+  text = summarize([visit(1000, [("slow", 10), ("rare", 9)]), visit(900, [("fast", 19)])])
+  expect text.lines()[4..].map(line => line.cut_last(' ').1) == ["fast", "slow", "(others)"]
+}
+
+test "kinds go by their exact totals, even where their means are equal" {
+  expect summarize([visit(5, [("a", 2), ("b", 3)]), visit(0)]).ends_with("""
+      0.001 ms  60%  0.003 ms  60%  b
+      0.001 ms  40%  0.002 ms  40%  a
+
+    """)
+}
+
+test "the slowest tenth is rounded up" {
+  (requests, slowest) = each((1, "1"), (10, "1"), (11, "2"), (20, "2"), (10_000, "1,000"))
+  expect summarize(List.filled(requests, visit(1))).contains("of the slowest {slowest}:\n")
+}
+
+test "a page that takes no time has nothing to list, and its name can't control the terminal" {
+  expect summarize([[sample("a", "", 5, 5, "\u{1b}")]])
+    == "=== Page 1: \u{fffd}\n1 request, of 0 ms\n"
+  expect not summarize([visit(9, [("\u{1b}", 5)])]).contains("\u{1b}")
+}
+
+test "lost parents count in full, even after the entry has ended" {
+  expect summarize([visit(1000) + [sample("o", "x", 5, 15)], visit(1000), visit(1000)]).lines()[2]
+    == "Lost parents cover 3.333 ms per request, which their callers may show as path time."
+}
+
+test "totals can be too large for an Int" {
+  expect summarize(List.filled(400, visit(250_000_000_000_000_000)))
+    .ends_with("  250,000,000,000,000 ms  100%  250,000,000,000,000 ms  100%  page\n")
+}
+
+// Returns the rows of the list below a heading, with one space between their words.
+fn rows_below(heading: Str, text: Str) -> List<Text> {
+  (_, some(rest)) = text.cut_text(heading) else return []
+  rows = rest.lines()[1..].split_where(line => not line.starts_with(" ")).first() else return []
+  rows.map(row => row.words().list().join(" "))
+}
+
+// The path time of each service and name, added up over these requests.
+fn model_totals(trees: [Tree]) -> Map<(Text, Text), Int> {
+  var totals = Map<(Text, Text), Int>()
+  for tree in trees {
+    for step in critical_path(tree) {
+      span = tree.lineage.spans.get(step.node)
+      kind: (Text, Text) = (span?.service else "", span?.name else "(lost parent)")
+      if step.path_time > 0 { totals.get_or_insert(kind, 0) += step.path_time }
+    }
+  }
+
+  totals
+}
+
+fn model_cells(total: Int, whole: Int, requests: Int) -> Text {
+  "{as_milliseconds(total / requests)} ms {(200 * total + whole) / (2 * whole)}%"
+}
+
+test "the path's list and the line on lost parents are those that a slow model finds" (
+  first: Sketch,
+  others: List<List<Sketch>>,
+) {
+  requests = ([List<Sketch>()] + others).map(drawn => distinct_spans([first] + drawn))
+  trees = requests.map(spans => Tree(spans)).sorted_by(tree => -tree.page_time())
+  tenth = (trees.size + 9) / 10
+  all = model_totals(trees)
+  slow = model_totals(trees[..tenth])
+  whole = all.values().sum()
+  slow_whole = slow.values().sum()
+  var rows = List<(Text, Int, Int)>(), small = List<(Int, Int)>()
+  for kind in all.keys().sorted().sorted_by(kind => -all[kind]) {
+    slow_total = slow.get(kind) else 0
+    if all[kind] * 100 / whole == 0 and slow_total * 100 / slow_whole == 0 {
+      small.push((all[kind], slow_total))
+    } else {
+      rows.push(("{kind.0}: {kind.1}".trim_prefix(": "), all[kind], slow_total))
+    }
+  }
+
+  if small.size > 0 {
+    rows.push(("(others)", small.sum(each => each.0), small.sum(each => each.1)))
+  }
+
+  text = summarize(requests)
+  expect text.contains("Critical path") == (rows.size > 0)
+  expect rows_below("Critical path", text) == rows.map(((label, total, slow_total)) => {
+    "{model_cells(total, whole, trees.size)} {model_cells(slow_total, slow_whole, tenth)} {label}"
+  })
+
+  has_placeholder = trees.any(tree => not tree.placeholders.is_empty())
+  covered = as_milliseconds(trees.sum(tree => tree.lost_time() else 0) / trees.size)
+  expect text.count("Lost parents") == Int(has_placeholder)
+  if has_placeholder {
+    expect text.lines()[2].starts_with("Lost parents cover {covered} ms per")
+  }
+}
