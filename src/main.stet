@@ -6,7 +6,7 @@ import printf
 import terminal
 import ./collection { Collection }
 import ./input { Unit }
-import ./report { Settings, write_report }
+import ./report { Grouping, Settings, write_report }
 import ./runs { MinRun }
 import ./timeline { Width }
 import ./waterfall { Style }
@@ -14,15 +14,16 @@ import ./waterfall { Style }
 // Builds each request's call tree from spans, which are read as one JSON object per line.
 data Options {
   files: List<cli.FileOrDash>,  // where the spans are (default: standard input)
+  grouping: Grouping = :shape,  // what to group the requests by
   request: Text?,               // report only on the request with this trace
-  slowest: Size?,               // print only the N slowest waterfalls of each shape
+  slowest: Size?,               // print only the N slowest waterfalls of each shape or page
   unit: Unit = :ms,             // what a start or an end counts, if it's a number
   min_run: MinRun = 3,          // how many similar calls in a row make a run
   width: Width = 40,            // how many columns the bars have
 }
 
 Options is cli.Cli {
-  files as "FILE", request as "--request TRACE", unit as "--unit"
+  files as "FILE", grouping as "--by", request as "--request TRACE", unit as "--unit"
 }
 
 // The spans that have been read, and whether any input had to be left out.
@@ -124,7 +125,13 @@ fn main() -> u8 {
 
   has_color = terminal.palette(:output) is not :plain | :no_color
   style = Style { width: options.width, has_color }
-  settings = Settings { min_run: options.min_run, style, slowest: options.slowest }
+  settings = Settings {
+    grouping: options.grouping,
+    min_run: options.min_run,
+    style,
+    slowest: options.slowest,
+  }
+
   io.with_stdout(add => write_report(reading.spans, settings, add)) catch e {
     return io.report(2, "spantree: the output is incomplete: {e}")
   }

@@ -195,6 +195,10 @@ fn db(id: Str, parent: Str, start: Int, end: Int, name: Str = "query") -> Span {
   Span { ..sample(id, parent, start, end, name), service: "db" }
 }
 
+fn call(service: Str, id: Str, parent: Str, start: Int, end: Int, name: Str) -> Span {
+  Span { ..sample(id, parent, start, end, name), service }
+}
+
 // Returns a worker below the span "a", and the calls that it makes in a row.
 fn worker(id: Str, start: Int, calls: Int, length: Int = 10, name: Str = "get") -> List<Span> {
   [web(id, "a", start, start + calls * length, "worker")] + List.filled_by(calls, n => {
@@ -449,7 +453,8 @@ test "a span that names itself is a plain root only if its id is zeros" with sce
     """
 
   with_tool(() => {
-    expect run_command("--width 20", input) == CommandResult { stdout: report }
+    expect run_command("--by shape --width 20", input) == CommandResult { stdout: report }
+    expect run_command("--by page", input).stdout.count("to break a loop") == 1
   })
 }
 
@@ -475,4 +480,208 @@ test "records that write a root's parent differently still disagree" with scenar
         + "and only the longest is kept\n",
     }
   })
+}
+
+test "--by is shape unless it says page, and takes nothing else" with scenarios {
+  with_tool(() => {
+    expect run_command("web db --by shape") == run_command("web db")
+    refused = run_command("web db --by {each("service", "pages", "Page", "p", "")}")
+    expect refused.exit_code == 2 and refused.stdout.is_empty()
+  })
+}
+
+test "the path cuts children to their parents, and skips those that overlap" with scenarios {
+  r1 = in_request("r1", [
+    web("a", "", 0, 100, "GET /"),
+    call("s", "b", "a", -10, 10, "early"),
+    call("s", "c", "a", 10, 41, "overlap"),
+    call("s", "d", "a", 40, 80, "long"),
+    call("s", "e", "a", 50, 80, "short"),
+    db("f", "d", 70, 95, "inner"),
+    call("s", "g", "a", 85, 85, "mark"),
+    call("mail", "h", "a", 90, 190, "send"),
+    call("mail", "i", "h", 90, 120, "connect"),
+    call("mail", "j", "h", 120, 180, "write"),
+    call("job", "k", "", 150, 190, "later"),
+  ])
+
+  expect_report("--by page --width 20", r1, """
+    11 spans in 1 request of 1 page
+    Times are in ms. █ is own time, ░ is waiting for children, and · is a lost parent.
+
+    === Page 1: web: GET /
+    1 request, of 100 ms
+    Critical path, mean of all and of the slowest 1:
+      40 ms  40%  40 ms  40%  web: GET /
+      30 ms  30%  30 ms  30%  s: long
+      10 ms  10%  10 ms  10%  db: inner
+      10 ms  10%  10 ms  10%  mail: connect
+      10 ms  10%  10 ms  10%  s: early
+
+    Request r1: 200 ms, 11 spans
+    start  total  own  waiting  path  timeline                run  operation
+       10    100   10       90    40  | ░░░░░░░░█░         |       web: GET / #a
+        0     20   20        0    10  |██                  |       ├─ s: early #b  [runs outside its parent]
+       20     31   31        0        |  ███               |       ├─ s: overlap #c
+       50     40   30       10    30  |     ███░           |       ├─ s: long #d
+       80     25   25        0    10  |        ███         |       │  └─ db: inner #f  [runs outside its parent]
+       60     30   30        0        |      ███           |       ├─ s: short #e
+       95      0    0        0        |         █          |       ├─ s: mark #g
+      100    100   10       90     0  |          ░░░░░░░░░█|       └─ mail: send #h  [runs outside its parent]
+      100     30   30        0    10  |          ███       |          ├─ mail: connect #i
+      130     60   60        0        |             ██████ |          └─ mail: write #j
+      160     40   40        0        |                ████|       job: later #k
+
+    """)
+}
+
+test "a page lists what its slowest tenth waited for, and adds up the small kinds" with scenarios {
+  log = Span {
+    ..call("log", "c", "a", 0, 0, "write"),
+    time: Interval { start: 61_000, end: 61_500 },
+  }
+
+  var spans = in_request("r00", [
+    db("d", "a", 70, 270, "retry"),
+    call("dns", "e", "a", 270, 275, "find"),
+  ])
+    + in_request("r02", [call("cache", "d", "a", 70, 170, "fill")])
+    + in_request("r03", [call("auth", "d", "a", 70, 80, "renew")])
+  for n, end in [300, 200, 200, 100, 100, 100, 100, 100, 100, 100, 100] {
+    root = web("a", "", 0, end, "GET /item/{n}")
+    spans += in_request("r{n.zero_pad(2)}", [root, db("b", "a", 1, 61, "read"), log])
+  }
+
+  expect_report("--by page --slowest 0", spans, """
+    37 spans in 11 requests of 1 page
+    Times are in ms. █ is own time, ░ is waiting for children, and · is a lost parent.
+
+    === Page 1: web: GET /item/?
+    11 requests, median 100 ms, slowest 300 ms
+    Critical path, mean of all and of the slowest 2:
+          60 ms  44%   60 ms  24%  db: read
+      47.227 ms  35%   87 ms  35%  web: GET /item/?
+      18.181 ms  13%  100 ms  40%  db: retry
+        9.09 ms   7%    0 ms   0%  cache: fill
+       0.454 ms   0%  2.5 ms   1%  dns: find
+       1.409 ms   1%  0.5 ms   0%  (others)
+    (11 waterfalls not shown)
+
+    """)
+}
+
+test "a page warns of lost parents, and a placeholder can be an entry" with scenarios {
+  r1 = in_request("r1", [
+    web("a", "", 0, 100, "POST /pay"),
+    call("bank", "b", "a", 10, 60, "charge"),
+    db("c", "x", 20, 50, "card"),
+  ])
+  r2 = in_request("r2", [
+    web("a", "", 0, 80, "POST /pay"),
+    call("bank", "b", "x", 10, 70, "charge"),
+  ])
+  r3 = in_request("r3", [
+    call("auth", "b", "a", 0, 10, "check"),
+    call("bank", "c", "a", 15, 50, "charge"),
+  ])
+
+  expect_report("--by page --width 20", r1 + r2 + r3, """
+    7 spans in 3 requests of 2 pages
+    Times are in ms. █ is own time, ░ is waiting for children, and · is a lost parent.
+
+    === Page 1: web: POST /pay
+    2 requests, median 90 ms, slowest 100 ms
+    Lost parents cover 15 ms per request, which their callers may show as path time.
+    Critical path, mean of all and of the slowest 1:
+      55 ms  61%  50 ms  50%  bank: charge
+      35 ms  39%  50 ms  50%  web: POST /pay
+
+    Request r1: 100 ms, 3 spans
+    start  total  own  waiting  path  timeline                run  operation
+        0    100   50       50    50  |██░░░░░░░░░░████████|       web: POST /pay #a
+       10     50   50        0    50  |  ██████████        |       └─ bank: charge #b
+       20     30    ?        ?        |    ······          |       (lost parent #x)  [more than one plausible parent]
+       20     30   30        0        |    ██████          |       └─ db: card #c
+
+    Request r2: 80 ms, 2 spans
+    start  total  own  waiting  path  timeline                run  operation
+        0     80   20       60    20  |███░░░░░░░░░░░░░░███|       web: POST /pay #a
+       10     60   60        0    60  |   ███████████████  |       └─ bank: charge #b  [adopted: its parent #x was lost]
+
+    === Page 2: (lost parent)
+    1 request, of 50 ms
+    Lost parents cover 50 ms per request, which their callers may show as path time.
+    Critical path, mean of all and of the slowest 1:
+      35 ms  70%  35 ms  70%  bank: charge
+      10 ms  20%  10 ms  20%  auth: check
+       5 ms  10%   5 ms  10%  (lost parent)
+
+    Request r3: 50 ms, 2 spans
+    start  total  own  waiting  path  timeline                run  operation
+        0     50    ?        ?     5  |····················|       (lost parent #a)  [no plausible parent encloses all of its children]
+        0     10   10        0    10  |████                |       ├─ auth: check #b
+       15     35   35        0    35  |      ██████████████|       └─ bank: charge #c
+
+    """)
+}
+
+test "pages go by page time and then by kind, and --slowest applies to each" with scenarios {
+  r1 = in_request("r1", [web("a", "", 0, 10, "b"), call("mail", "b", "a", 20, 90, "send")])
+  r2 = in_request("r2", [web("a", "", 0, 20, "b")])
+  r3 = in_request("r3", [web("a", "", 0, 30, "a")])
+  r4 = in_request("r4", [call("api", "a", "", 0, 30, "z")])
+  r5 = in_request("r5", [db("a", "x", 0, 30, "q")])
+  r6 = in_request("r6", [web("a", "", 5, 5, "ping")])
+
+  expect_report("--by page --slowest 1 --width 10", r1 + r2 + r3 + r4 + r5 + r6, """
+    7 spans in 6 requests of 5 pages
+    Times are in ms. █ is own time, ░ is waiting for children, and · is a lost parent.
+
+    === Page 1: (lost parent)
+    1 request, of 30 ms
+    Lost parents cover 30 ms per request, which their callers may show as path time.
+    Critical path, mean of all and of the slowest 1:
+      30 ms  100%  30 ms  100%  db: q
+
+    Request r5: 30 ms, 1 span
+    start  total  own  waiting  path  timeline      run  operation
+        0     30    ?        ?     0  |··········|       (lost parent #x)  [no plausible parent encloses all of its children]
+        0     30   30        0    30  |██████████|       └─ db: q #a
+
+    === Page 2: api: z
+    1 request, of 30 ms
+    Critical path, mean of all and of the slowest 1:
+      30 ms  100%  30 ms  100%  api: z
+
+    Request r4: 30 ms, 1 span
+    start  total  own  waiting  path  timeline      run  operation
+        0     30   30        0    30  |██████████|       api: z #a
+
+    === Page 3: web: a
+    1 request, of 30 ms
+    Critical path, mean of all and of the slowest 1:
+      30 ms  100%  30 ms  100%  web: a
+
+    Request r3: 30 ms, 1 span
+    start  total  own  waiting  path  timeline      run  operation
+        0     30   30        0    30  |██████████|       web: a #a
+
+    === Page 4: web: b
+    2 requests, median 15 ms, slowest 20 ms
+    Critical path, mean of all and of the slowest 1:
+      15 ms  100%  20 ms  100%  web: b
+
+    Request r2: 20 ms, 1 span
+    start  total  own  waiting  path  timeline      run  operation
+        0     20   20        0    20  |██████████|       web: b #a
+    (1 waterfall not shown)
+
+    === Page 5: web: ping
+    1 request, of 0 ms
+
+    Request r6: 0 ms, 1 span
+    start  total  own  waiting  path  timeline      run  operation
+        0      0    0        0     0  |█         |       web: ping #a
+
+    """)
 }

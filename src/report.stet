@@ -1,7 +1,9 @@
-// Puts the whole report together: each shape's summary, followed by its waterfalls.
+// Puts the whole report together: each shape's or page's summary, followed by its waterfalls.
 import ./collection { Collection }
 import ./groups { Group }
 import ./lineage { without_zero_parents }
+import ./page_summary { page_summary }
+import ./pages { group_by_page }
 import ./runs { MinRun, find_runs }
 import ./shapes { group_by_shape }
 import ./summary { summary }
@@ -9,8 +11,10 @@ import ./timeline { Fill }
 import ./tree { Tree }
 import ./waterfall as waterfalls { Style, waterfall }
 
-// `slowest` is how many waterfalls to print for each shape, or none for all of them.
-pub data Settings { min_run: MinRun, style: Style, slowest: Size? = none }
+pub type Grouping = shape | page
+
+// `slowest` is how many waterfalls to print for each group, or none for all of them.
+pub data Settings { grouping: Grouping, min_run: MinRun, style: Style, slowest: Size? = none }
 
 // The tree has each of the request's spans once, and no others.
 spec fn is_tree_of(collection: Collection, trace: Text, tree: Tree) -> Bool {
@@ -30,17 +34,20 @@ pub fn write_report<E>(collection: Collection, settings: Settings, add: fn([u8])
 
   claim if succeeds and settings.slowest is none {
     every trace, _ in collection.requests {
-      any waterfall(tree, _, _) returned _ { is_tree_of(collection, trace, tree) }
+      any waterfall(tree, _, _, _) returned _ { is_tree_of(collection, trace, tree) }
     }
   } except [add]
 
   // A waterfall is drawn with its own tree's runs.
-  claim before waterfall(tree, runs, _) { runs == find_runs(tree, settings.min_run) } except [add]
+  claim before waterfall(tree, runs, _, _) { runs == find_runs(tree, settings.min_run) } except [
+    add,
+  ]
 
-  groups = group_requests(collection)
+  groups = group_requests(collection, settings.grouping)
   spans = collection.requests.map((_, each) => each.size).sum().with_noun("span", "spans")
   requests = collection.requests.size.with_noun("request", "requests")
-  add("{spans} in {requests} of {groups.size.with_noun("shape", "shapes")}\n")
+  noun = settings.grouping.name
+  add("{spans} in {requests} of {groups.size.with_noun(noun, "{noun}s")}\n")
   if not groups.is_empty() { add("{legend()}\n") }
 
   for at, group in groups {
@@ -51,15 +58,22 @@ pub fn write_report<E>(collection: Collection, settings: Settings, add: fn([u8])
     invariant if settings.slowest is none {
       every done in groups[..at] {
         every tree in done.trees {
-          any waterfall(drawn, _, _) returned _ { identical(drawn, tree) }
+          any waterfall(drawn, _, _, _) returned _ { identical(drawn, tree) }
         }
       }
     }
 
     runs = group.trees.map(tree => find_runs(tree, settings.min_run))
-    add("\n{summary(at + 1, group.trees, runs)}")
+    overview = match settings.grouping {
+      :shape => summary(at + 1, group.trees, runs)
+      :page => page_summary(at + 1, group.trees)
+    }
+
+    add("\n{overview}")
     shown = group.trees.first_items(settings.slowest else group.trees.size)
-    for rank, tree in shown { add("\n{waterfall(tree, runs[rank], settings.style)}") }
+    for rank, tree in shown {
+      add("\n{waterfall(tree, runs[rank], settings.style, settings.grouping is :page)}")
+    }
 
     hidden = group.trees.size - shown.size
     if hidden > 0 {
@@ -68,7 +82,7 @@ pub fn write_report<E>(collection: Collection, settings: Settings, add: fn([u8])
   }
 }
 
-fn group_requests(collection: Collection) -> List<Group> {
+fn group_requests(collection: Collection, grouping: Grouping) -> List<Group> {
   // The groups have a tree for each request, and no more trees than that.
   claim result.sum(group => group.trees.size) == collection.requests.size
   claim every trace, _ in collection.requests {
@@ -82,7 +96,10 @@ fn group_requests(collection: Collection) -> List<Group> {
     any tree in trees { is_tree_of(collection, trace, tree) }
   }
 
-  group_by_shape(trees)
+  match grouping {
+    :shape => group_by_shape(trees)
+    :page => group_by_page(trees)
+  }
 }
 
 fn legend() -> Text {

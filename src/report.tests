@@ -2,12 +2,12 @@ import random
 import ./samples { Sketch, in_request, is_zero_id, sample }
 import ./span { Span }
 
-fn report_on(records: [Span], slowest: Size? = none) -> List<u8> {
+fn report_on(records: [Span], grouping: Grouping, slowest: Size? = none) -> List<u8> {
   var collection = Collection(), output = List<u8>()
   for record in records { _ = collection.add(record) }
   write_report(
     collection,
-    Settings { min_run: 2, style: Style { width: 10 }, slowest },
+    Settings { grouping, min_run: 2, style: Style { width: 10 }, slowest },
     piece => output.extend(piece),
   )
   output
@@ -20,7 +20,8 @@ fn records_of(drawn: [(Trace, Sketch)]) -> List<Span> {
 }
 
 test "with no spans, the report says so" {
-  expect report_on([]).utf8() == "0 spans in 0 requests of 0 shapes\n"
+  expect report_on([], :shape).utf8() == "0 spans in 0 requests of 0 shapes\n"
+  expect report_on([], :page).utf8() == "0 spans in 0 requests of 0 pages\n"
 }
 
 // Returns a request whose root makes some calls in a row.
@@ -31,7 +32,7 @@ fn page(trace: Str, name: Str, calls: Int) -> List<Span> {
 
 test "shapes are numbered, and each has its slowest requests with their own runs" {
   carts = [2, 5, 3, 4].flat_map(calls => page("c{calls}", "cart", calls))
-  text = report_on(page("p", "pay", 1) + carts, slowest: 2).utf8_lossy()
+  text = report_on(page("p", "pay", 1) + carts, :shape, slowest: 2).utf8_lossy()
   outline =
     text.lines().filter(line => ["===", "Request", "»", "("].any(start => line.starts_with(start)))
   expect text.lines()[0] == "20 spans in 5 requests of 2 shapes"
@@ -54,13 +55,14 @@ test "shuffling and repeating the records doesn't change the report" (
   records = records_of(drawn)
   var shuffled = records + records, rng = random.new(seed)
   rng.shuffle(edit shuffled)
-  expect report_on(shuffled) == report_on(records)
+  grouping = each(Grouping.all)
+  expect report_on(shuffled, grouping) == report_on(records, grouping)
 }
 
 test "each distinct span has one row, in its own request" (drawn: List<(Trace, Sketch)>) {
   records = records_of(drawn)
   var rows = List<Text>(), trace = ""
-  for line in report_on(records).utf8_lossy().lines() {
+  for line in report_on(records, each(Grouping.all)).utf8_lossy().lines() {
     if line.strip_prefix("Request ") is some(rest) { trace = rest.cut(':').0 }
     if line.contains("|") and not line.contains("(lost parent") {
       rows.push("{trace} {line[line.find_or_end('#')..].first_bytes(2)}")
@@ -89,5 +91,6 @@ test "a root whose parent is zero is reported just as one with no parent is" (
     if is_root { Span { ..span, parent: none } } else { span }
   })
 
-  expect report_on(spans).utf8_lossy() == report_on(plain).utf8_lossy()
+  grouping = each(Grouping.all)
+  expect report_on(spans, grouping).utf8_lossy() == report_on(plain, grouping).utf8_lossy()
 }
