@@ -1,6 +1,7 @@
 // Finds the calls that a request's page waited for. Nothing here recurses, so a tree can be as deep
 // as the input makes it.
 import ./interval { Interval }
+import ./runs { MinRun, Run }
 import ./tree { Tree }
 
 // A node, and the part of its time that's left once it's cut to its parent's stretch.
@@ -44,4 +45,14 @@ fn last_to_end(children: [Cut]) -> List<Cut> {
   }
 
   taken
+}
+
+// Batching only helps a page with calls that it waited for. So each run keeps just its calls that
+// are on the path uncut, and is dropped if too few remain.
+pub fn runs_on_path(runs: [Run], path: [Step], min_run: MinRun) -> List<Run> {
+  stretches = Map.of(path, step => (step.node, step.stretch))
+  runs.filter_map(run => {
+    calls = run.calls.filter(call => stretches.get(call.node) == call.time)
+    if calls.size >= min_run { Run { parent: run.parent, calls } } else { none }
+  })
 }

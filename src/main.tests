@@ -685,3 +685,130 @@ test "pages go by page time and then by kind, and --slowest applies to each" wit
 
     """)
 }
+
+test "a page totals its shapes, and blames only the calls that it waited for" with scenarios {
+  r1 = in_request("r1", [
+    web("a", "", 0, 100, "GET /cart/7"),
+    call("ads", "b", "a", 5, 75, "pick"),
+    db("c", "a", 10, 30, "item 1"),
+    db("d", "a", 30, 60, "item 2"),
+    db("e", "a", 65, 90, "item 3"),
+  ])
+  r2 = in_request("r2", [web("a", "", 0, 60, "GET /cart/8"), call("ads", "b", "a", 5, 55, "pick")])
+  r3 = in_request("r3", [
+    web("a", "", 0, 120, "POST /pay"),
+    call("bank", "b", "a", 10, 100, "charge"),
+  ])
+
+  expect_report("--by page --width 20", r1 + r2 + r3, """
+    9 spans in 3 requests of 2 pages
+    Times are in ms. █ is own time, ░ is waiting for children, and · is a lost parent.
+
+    === Page 1: web: GET /cart/?
+    2 requests, median 80 ms, slowest 100 ms
+    Critical path, mean of all and of the slowest 1:
+      37.5 ms  47%  75 ms  75%  db: item ?
+        25 ms  31%   0 ms   0%  ads: pick
+      17.5 ms  22%  25 ms  25%  web: GET /cart/?
+    Batching on the path might save:
+      22.5 ms  45 ms  up to 3 in a row  in 1 request  db: item ?
+
+    Request r1: 100 ms, 5 spans
+    start  total  own  waiting  path  timeline                run  operation
+        0    100   15       85    25  |█░░░░░░░░░░░░░░░░░██|       web: GET /cart/7 #a
+        5     70   70        0        | ██████████████     |       ├─ ads: pick #b
+       10     20   20        0    20  |  ████              |  »1   ├─ db: item 1 #c
+       30     30   30        0    30  |      ██████        |  »1   ├─ db: item 2 #d
+       65     25   25        0    25  |             █████  |  »1   └─ db: item 3 #e
+    »1: 3 calls in a row took 75 ms, and one batch might save 45 ms: db: item ?
+
+    Request r2: 60 ms, 2 spans
+    start  total  own  waiting  path  timeline                run  operation
+        0     60   10       50    10  |██░░░░░░░░░░░░░░░░██|       web: GET /cart/8 #a
+        5     50   50        0    50  |  ████████████████  |       └─ ads: pick #b
+
+    === Page 2: web: POST /pay
+    1 request, of 120 ms
+    Critical path, mean of all and of the slowest 1:
+      90 ms  75%  90 ms  75%  bank: charge
+      30 ms  25%  30 ms  25%  web: POST /pay
+
+    Request r3: 120 ms, 2 spans
+    start  total  own  waiting  path  timeline                run  operation
+        0    120   30       90    30  |██░░░░░░░░░░░░░░░███|       web: POST /pay #a
+       10     90   90        0    90  |  ███████████████   |       └─ bank: charge #b
+
+    """)
+}
+
+test "batching counts only the calls that are on the path uncut" with scenarios {
+  r1 = in_request("r1", [
+    web("a", "", 0, 100, "GET /list"),
+    call("ads", "b", "a", 0, 40, "pick"),
+    call("ads", "b0", "b", 0, 10, "bid 0"),
+    call("ads", "b1", "b", 10, 20, "bid 1"),
+    call("ads", "b2", "b", 20, 30, "bid 2"),
+    call("list", "c", "a", 0, 100, "load"),
+    db("c0", "c", 10, 30, "row 0"),
+    db("c1", "c", 30, 55, "row 1"),
+    db("c2", "c", 60, 90, "row 2"),
+    db("c3", "c", 90, 150, "row 3"),
+  ])
+  r2 = in_request("r2", [
+    web("a", "", 0, 50, "GET /list"),
+    db("c0", "a", 0, 20, "row 0"),
+    db("c1", "a", 20, 40, "row 1"),
+    db("c2", "a", 40, 200, "row 2"),
+  ])
+
+  expect_report("--by page --width 20", r1 + r2, """
+    14 spans in 2 requests of 1 page
+    Times are in ms. █ is own time, ░ is waiting for children, and · is a lost parent.
+
+    === Page 1: web: GET /list
+    2 requests, median 75 ms, slowest 100 ms
+    Critical path, mean of all and of the slowest 1:
+      67.5 ms  90%  85 ms  85%  db: row ?
+       7.5 ms  10%  15 ms  15%  list: load
+    Batching on the path might save:
+      22.5 ms  45 ms  up to 3 in a row  in 1 request  db: row ?
+
+    Request r1: 150 ms, 10 spans
+    start  total  own  waiting  path  timeline                run  operation
+        0    100    0      100     0  |░░░░░░░░░░░░░       |       web: GET /list #a
+        0    100   15       85    15  |█░░░░░░█░░░░░       |       ├─ list: load #c
+       10     20   20        0    20  | ███                |  »1   │  ├─ db: row 0 #c0
+       30     25   25        0    25  |    ███             |  »1   │  ├─ db: row 1 #c1
+       60     30   30        0    30  |        ████        |  »1   │  ├─ db: row 2 #c2
+       90     60   60        0    10  |            ████████|  »1   │  └─ db: row 3 #c3  [runs outside its parent]
+        0     40   10       30        |░░░░█               |       └─ ads: pick #b
+        0     10   10        0        |█                   |  »2      ├─ ads: bid 0 #b0
+       10     10   10        0        | ██                 |  »2      ├─ ads: bid 1 #b1
+       20     10   10        0        |   █                |  »2      └─ ads: bid 2 #b2
+    »1: 4 calls in a row took 135 ms, and one batch might save 75 ms: db: row ?
+    »2: 3 calls in a row took 30 ms, and one batch might save 20 ms: ads: bid ?
+
+    Request r2: 200 ms, 4 spans
+    start  total  own  waiting  path  timeline                run  operation
+        0     50    0       50     0  |░░░░░               |       web: GET /list #a
+        0     20   20        0    20  |██                  |  »1   ├─ db: row 0 #c0
+       20     20   20        0    20  |  ██                |  »1   ├─ db: row 1 #c1
+       40    160  160        0    10  |    ████████████████|  »1   └─ db: row 2 #c2  [runs outside its parent]
+    »1: 3 calls in a row took 200 ms, and one batch might save 40 ms: db: row ?
+
+    """)
+}
+
+test "--by page works with --request, --min-run, --unit and color" with scenarios {
+  with_tool(() => {
+    second = db_spans.replace(`"b"`, `"c"`).replace("60", "70").replace("10", "60")
+    write_file("more", second + web_spans.replace("t1", "t2"))
+    command = "web db more --by page --request t1 --unit s"
+    expect run_command(command).stdout.starts_with("3 spans in 1 request of 1 page\n")
+    expect not run_command(command).stdout.contains("Batching")
+
+    shown = run_command("TERM=xterm {command} --min-run 2", has_terminal: true).stdout
+    expect shown.contains("  10,000 ms  10,000 ms  up to 2 in a row  in 1 request  db: SELECT ?")
+    expect shown.count("\u{1b}[33m") == 2
+  })
+}

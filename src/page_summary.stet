@@ -1,22 +1,25 @@
 // Says what the requests of one page waited for.
 import printf
 import unicode
-import ./critical_path { Step, critical_path }
+import ./critical_path { Step, critical_path, runs_on_path }
 import ./interval { as_milliseconds }
 import ./kind { Kind }
 import ./pages { page_of, row_kind, total_page_time }
-import ./summary { durations, percentage }
+import ./runs { MinRun, Run }
+import ./summary { durations, percentage, tally_runs }
 import ./tree { Tree }
 
-// The trees are in order of page time, longest first.
-pub fn page_summary(number: Int, trees: [Tree]) -> Text {
-  require trees.size > 0
+// The trees are in order of page time, longest first, and `runs` has the runs in each.
+pub fn page_summary(number: Int, trees: [Tree], runs: [List<Run>], min_run: MinRun) -> Text {
+  require trees.size > 0, runs.size == trees.size
 
   title = printf.replace_control_chars(page_of(trees[0]).label())
   paths = trees.map(tree => critical_path(tree))
+  waited_for = List.filled_by(trees.size, rank => runs_on_path(runs[rank], paths[rank], min_run))
   "=== Page {number}: {title}\n{durations(trees.map(tree => tree.page_time()))}\n"
     + lost_parents(trees)
     + path_times(trees, paths)
+    + repeated_calls(waited_for)
 }
 
 // Each list has means over all of the requests, and over this many of the slowest.
@@ -88,4 +91,21 @@ fn listed_kinds(totals: Map<Kind, Totals>, whole: Totals) -> List<(Text, Totals)
 
   if others.all > 0 { listed.push(("(others)", others)) }
   listed
+}
+
+// `runs` has the runs that each request waited for, starting with the slowest request's.
+fn repeated_calls(runs: [List<Run>]) -> Text {
+  slow_count = slowest_tenth(runs.size)
+  slowest = Map.of_pairs(tally_runs(runs[..slow_count]))
+  rows = tally_runs(runs).map(((kind, tally)) => {
+    slow_saving = slowest.get(kind)?.saving else 0
+    savings: List<Text> = ["", mean(tally.saving, runs.size), mean(slow_saving, slow_count)]
+    savings + tally.cells(kind)
+  })
+
+  if rows.is_empty() {
+    ""
+  } else {
+    "Batching on the path might save:\n" + unicode.format_table(rows, [:left, :right, :right])
+  }
 }

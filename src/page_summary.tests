@@ -1,9 +1,11 @@
 import ./interval { Interval, Time }
-import ./samples { Sketch, distinct_spans, sample }
+import ./runs { find_runs }
+import ./samples { Sketch, Tick, distinct_spans, sample }
 import ./span { Span }
 
-fn summarize(requests: [List<Span>]) -> Text {
-  page_summary(1, requests.map(spans => Tree(spans)).sorted_by(tree => -tree.page_time()))
+fn summarize(requests: [List<Span>], min_run: MinRun = 3) -> Text {
+  trees = requests.map(spans => Tree(spans)).sorted_by(tree => -tree.page_time())
+  page_summary(1, trees, trees.map(tree => find_runs(tree, min_run)), min_run)
 }
 
 // Returns a request whose root makes these calls in turn. The times are in microseconds.
@@ -128,4 +130,89 @@ test "the path's list and the line on lost parents are those that a slow model f
   if has_placeholder {
     expect text.lines()[2].starts_with("Lost parents cover {covered} ms per")
   }
+}
+
+test "a run keeps the calls on both sides of one that's off the path, if enough remain" {
+  gets = visit(40_000, List.filled(4, ("get", 10_000)))
+  spans = gets + [sample("cover", "root", 10, 30, "cover")]
+  expect rows_below("Batching", summarize([spans], 2))
+    == ["10 ms 10 ms up to 2 in a row in 1 request get"]
+  expect not summarize([spans], 3).contains("Batching")
+}
+
+test "a call with no length doesn't count toward a run" {
+  expect not summarize([visit(9, [("get", 4), ("get", 0), ("get", 4)])]).contains("Batching")
+}
+
+test "a run that only faster requests waited for saves the slowest nothing" {
+  faster = visit(9000, List.filled(3, ("get", 1000)))
+  expect rows_below("Batching", summarize([visit(10_000), faster, faster]))
+    == ["1.333 ms 0 ms up to 3 in a row in 2 requests get"]
+}
+
+// Similar calls that are made back to back, below the root or an earlier call.
+type Brief = Int where 0 <= it <= 3
+data Burst { parent: u8, is_get: Bool, start: Tick, lengths: [Brief; 3], is_wide: Bool }
+type Bursts = List<Burst> where it.size <= 6
+
+// Wide calls have room for a whole run below them.
+fn spans_of(end: Tick, bursts: [Burst]) -> List<Span> {
+  var spans: List<Span> = [sample("root", "", 1, 1 + 8 * end, "page")]
+  for burst in bursts {
+    parent = copy spans[Int(burst.parent) % spans.size]
+    var now = parent.time.start / 1000 + burst.start - 1
+    for brief in burst.lengths {
+      length = brief * if burst.is_wide { 8 } else { 1 }
+      name: Str = if burst.is_get { "get" } else { "put" }
+      spans.push(sample("{spans.size}", parent.id, now, now + length, name))
+      now += length
+    }
+  }
+
+  spans
+}
+
+// Returns the times of the calls that each run of this name keeps.
+fn model_runs(tree: Tree, name: Str) -> List<List<Interval>> {
+  steps = critical_path(tree)
+  uncut = steps.filter(step => step.stretch == tree.time(step.node)).map(step => step.node)
+  find_runs(tree, 2)
+    .filter(run => run.calls[0].kind.pattern == name)
+    .map(run => run.calls.filter(call => uncut.has(call.node)).map(call => call.time))
+    .filter(times => times.size >= 2)
+}
+
+// Tries every choice of runs in which no two overlap.
+fn model_saving(runs: [List<Interval>]) -> Int {
+  first = runs.first() else return 0
+  apart = runs[1..].filter(
+    other => other.all(call => call.end <= first[0].start)
+      or first.all(call => call.end <= other[0].start)
+  )
+  lengths = first.map(call => call.end - call.start).sorted()
+  max(model_saving(runs[1..]), lengths[..lengths.size - 1].sum() + model_saving(apart))
+}
+
+test "the savings on the path are those that a slow model finds, and none exceeds its page time" (
+  first: (Tick, Bursts),
+  others: List<(Tick, Bursts)>,
+) {
+  requests = ([first] + others).map(((end, bursts)) => spans_of(end, bursts))
+  trees = requests.map(spans => Tree(spans)).sorted_by(tree => -tree.page_time())
+  tenth = (trees.size + 9) / 10
+  var rows = List<(Int, Text)>()
+  for name in ["get", "put"] {
+    runs = trees.map(tree => model_runs(tree, name))
+    savings = runs.map(kept => model_saving(kept))
+    for rank, tree in trees { expect savings[rank] <= tree.page_time() }
+
+    longest = runs.flat_map(kept => kept.map(calls => calls.size)).max() else continue
+    count = runs.count(kept => kept.size > 0).with_noun("request", "requests")
+    all = as_milliseconds(savings.sum() / trees.size)
+    slow = as_milliseconds(savings[..tenth].sum() / tenth)
+    rows.push((savings.sum(), "{all} ms {slow} ms up to {longest} in a row in {count} {name}"))
+  }
+
+  expect rows_below("Batching", summarize(requests, 2))
+    == rows.sorted_by(row => -row.0).map(row => row.1)
 }

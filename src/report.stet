@@ -66,7 +66,7 @@ pub fn write_report<E>(collection: Collection, settings: Settings, add: fn([u8])
     runs = group.trees.map(tree => find_runs(tree, settings.min_run))
     overview = match settings.grouping {
       :shape => summary(at + 1, group.trees, runs)
-      :page => page_summary(at + 1, group.trees)
+      :page => page_summary(at + 1, group.trees, runs, settings.min_run)
     }
 
     add("\n{overview}")

@@ -78,9 +78,10 @@ fn own_times(trees: [Tree]) -> Text {
 }
 
 // What the runs of one kind of call add up to.
-type Tally { requests: Size = 0, longest: Size = 0, saving: i128 = 0 }
+pub data Tally { requests: Size = 0, longest: Size = 0, saving: i128 = 0 }
 
-fn repeated_calls(runs: [List<Run>]) -> Text {
+// `runs` has each request's. The kinds come in order of their savings, largest first.
+pub fn tally_runs(runs: [List<Run>]) -> List<(Kind, Tally)> {
   var tallies = Map<Kind, Tally>()
   for request_runs in runs {
     for kind, similar in request_runs.group_by(run => run.kind()) {
@@ -91,18 +92,22 @@ fn repeated_calls(runs: [List<Run>]) -> Text {
     }
   }
 
-  ranked = tallies.entry_list().sorted_by(entry => (-entry.value.saving, entry.key))
-  rows = ranked.map(entry => {
-    tally = entry.value
-    row: List<Text> = [
-      "",
-      "{as_milliseconds(tally.saving)} ms",
-      "up to {tally.longest.with_commas()} in a row",
-      "in {tally.requests.with_noun("request", "requests")}",
-      entry.key.label(),
-    ]
+  tallies.map((kind, tally) => (kind, tally)).sorted_by(((kind, tally)) => (-tally.saving, kind))
+}
 
-    row
+// Returns the cells that follow the saving in a kind's row.
+pub fn Tally.cells(self, kind: Kind) -> List<Text> {
+  [
+    "up to {@longest.with_commas()} in a row",
+    "in {@requests.with_noun("request", "requests")}",
+    kind.label(),
+  ]
+}
+
+fn repeated_calls(runs: [List<Run>]) -> Text {
+  rows = tally_runs(runs).map(((kind, tally)) => {
+    saving: List<Text> = ["", "{as_milliseconds(tally.saving)} ms"]
+    saving + tally.cells(kind)
   })
 
   if rows.is_empty() {
