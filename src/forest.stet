@@ -15,6 +15,8 @@ pub type Forest {
   // The order has every node once, and nothing else.
   claim every node in 0..@places.size { @order.count_of(node) == 1 }
   claim every node in @order { node < @places.size }
+  // It starts with a top.
+  claim if @order.first() is some(first) { @places[first].parent is none }
 
 pub spec fn is_well_placed(places: [Place], node: Int) -> Bool {
   place = places.get(node) else return false
@@ -95,6 +97,7 @@ pub fn Forest.new(parents: [Size?]) -> Forest {
   while stack.pop() is some(node) {
     invariant places.size == kept.size and is_placed.size == kept.size
     invariant every each in order { each < kept.size }
+    invariant if order.first() is some(first) { kept[first] is none }
     invariant every each in stack { each < kept.size }
     invariant every each in 0..kept.size { order.count_of(each) == Int(is_placed[each]) }
 

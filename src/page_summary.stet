@@ -30,6 +30,8 @@ fn mean(total: i128, requests: Size) -> Text { "{as_milliseconds(total / request
 
 // The records can't say who waited for a lost parent, so its time may be in any row's path time.
 fn lost_parents(trees: [Tree]) -> Text {
+  claim result.is_empty() == trees.all(tree => tree.placeholders.is_empty())
+
   times = trees.filter_map(tree => tree.lost_time())
   if times.is_empty() { return "" }
 
