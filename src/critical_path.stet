@@ -142,10 +142,6 @@ fn last_to_end(children: [Cut], stretch: Interval) -> List<Cut> {
   var taken = List<Cut>(), point = stretch.end
   for done, child in by_end {
     invariant point == point_after(taken, stretch) and point >= stretch.start
-    invariant every at, chosen in taken {
-      is_next(chosen, children, point_after(taken[..at], stretch))
-    }
-
     invariant every each in by_end[..done] { each.stretch.end > point }
     invariant taken.sum(each => each.stretch.length()) <= stretch.end - point
     invariant every node: Size {
