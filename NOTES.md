@@ -60,7 +60,7 @@
 - A request lasts from its first start to its last end. Shapes are listed by their requests' total
   time, and requests slowest first.
 - The line on lost parents is printed even for 0 ms, and doesn't change the exit code.
-- A summary lists the three kinds of call with the most own time. The percentages are of all the own
+- A shape lists the three kinds of call with the most own time. The percentages are of all the own
   time, which exceeds the requests' time if calls ran concurrently.
 - "Up to N in a row" and "in N requests" count every run, even one that adds nothing to the saving.
 - "Batching might save" lists every kind of call that has a run, the largest saving first. In both

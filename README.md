@@ -2,7 +2,8 @@
 
 Builds a call tree for each request from scattered spans, and shows where the time went. It
 separates each operation's own time from its waiting, groups requests by the shape of their trees,
-and marks runs of similar calls that could have been batched.
+and marks runs of similar calls that could have been batched. With `--by page`, it totals each page
+instead, and shows which calls the page waited for.
 
 Build it with `stet release -o out/spantree`, and then try it:
 
@@ -66,8 +67,9 @@ really was 0 is lost, its children show as roots.
 
 | Option | What it does |
 |-|-|
+| `--by shape\|page` | says what to group the requests by (default `shape`) |
 | `--request TRACE` | reports on just that request |
-| `--slowest N` | prints only the N slowest waterfalls of each shape, and with 0 just the summaries |
+| `--slowest N` | prints only the N slowest waterfalls of each shape or page, and with 0 just the summaries |
 | `--unit s\|ms\|us\|ns` | says what a numeric time counts (default `ms`) |
 | `--min-run N` | sets how many similar calls make a run (default 3) |
 | `--width N` | sets how wide the bars are (default 40) |
@@ -98,7 +100,55 @@ a file that can't be read, or a `--request` that isn't there.
   kinds can't be added together, and a page gains only if it was waiting for those calls.
 - **A shape** is which kinds of call are below which, whatever their order and number.
 
-A million spans take about 5 seconds and 1 GB of memory.
+## The report by page
+```
+$ out/spantree examples/shop.jsonl --by page --slowest 0
+15 spans in 3 requests of 2 pages
+Times are in ms. █ is own time, ░ is waiting for children, and · is a lost parent.
+
+=== Page 1: web: GET /cart/?
+2 requests, median 145 ms, slowest 200 ms
+Critical path, mean of all and of the slowest 1:
+  65.5 ms  45%  106 ms  53%  db: SELECT item ?
+  42.5 ms  29%   50 ms  25%  web: GET /cart/?
+    37 ms  26%   44 ms  22%  cart: load
+Batching on the path might save:
+  36.5 ms  73 ms  up to 4 in a row  in 1 request  db: SELECT item ?
+(2 waterfalls not shown)
+
+=== Page 2: web: POST /pay
+1 request, of 120 ms
+Lost parents cover 30 ms per request, which their callers may show as path time.
+Critical path, mean of all and of the slowest 1:
+  70 ms  58%  70 ms  58%  bank: charge
+  35 ms  29%  35 ms  29%  web: POST /pay
+  15 ms  13%  15 ms  13%  db: SELECT card ?
+(1 waterfall not shown)
+```
+
+- **A request's entry** is its waterfall's first row. Its page is the entry's kind of call, and its
+  page time is the entry's total. A summary's second line gives page times.
+- **The critical path** starts with the entry, over its whole time. A row's children are cut to its
+  stretch of time, and those left with no length are ignored. From the stretch's end, the path takes
+  the child that ends last but not after that point (of equals, the one listed first), moves to its
+  start, and repeats. Each child taken is treated likewise. Adopted orphans count as children.
+- **Path time** is the rest of a row's stretch, and may exceed its own time. Waterfalls show it in a
+  `path` column, which is blank for rows off the path and adds up to the page time.
+- **Both lists** give means per request: over all of the page's requests, and over its slowest
+  tenth, rounded up. Percentages are of those requests' page time. Kinds under 1% in both are added
+  up as `(others)`.
+- **Batching on the path** keeps just the calls of each run that are on the path uncut, and drops
+  the run if fewer than `--min-run` remain. What's left is combined as for a shape. So a saving may
+  be less than a run's own line says.
+
+The records have only times, and don't say who waited for whom, so the path has limits:
+- **Siblings that overlap even slightly count as concurrent.** Only one of them is on the path, and
+  the other's time may show as their parent's path time.
+- **A child that outlives its parent counts as waited for,** until its parent's stretch ends, even
+  if the parent only started it and went on.
+
+## Speed
+In either report, a million spans take about 5 seconds and 1 GB of memory.
 
 ## What's proved, and what's tested
 The proofs are about calls that return, so they don't rule out a crash. They start from what the
@@ -142,23 +192,34 @@ So is which ids count as just zeros.
 That every run is found, and is as long as it can be, is only tested. So are which names count as
 one kind, how long one run lasts and what it saves.
 
+**The critical path**
+- A request's path times are never negative, and add up exactly to its page time.
+- No row is on the path twice, or for any time outside its own and the entry's.
+- Given a row's stretch, its children are cut and chosen just as "The report by page" says.
+- A run that's kept has at least `--min-run` calls, and each is on the path uncut. The saving from
+  those of one kind in one request is never more than its page time.
+
+That the path goes on through every child that's chosen, that each row gets the rest of its stretch,
+and that every call and run which should be kept is, are only tested.
+
 **The report**
-- Every request is in exactly one group.
+- Every request is in exactly one shape, or with `--by page` in exactly one page.
 - Without `--slowest`, one waterfall is drawn for each request, from a tree of just its spans.
 - Each waterfall is drawn with the runs of its own tree.
 - The line on lost parents is made exactly when one of a summary's requests has a placeholder.
 
-That a group's requests have one shape, the order of groups and requests, a summary's totals over
-its requests and kinds, and all the text that's printed are only tested.
+That a group's requests have one shape or page, the order of groups and requests, a summary's totals
+and means over its requests and kinds, and all the text that's printed are only tested.
 
-**The tests** compare parents, own times, runs, shapes and the summary's own times, savings and line
-on lost parents with slow models, on generated spans. They read generated waterfalls back, and check
-each row's times, parent and run. They also check that the printed report has one row for each span,
-and doesn't depend on the order of the records or on which file each is in. Parsing, similar names,
-the rest of a summary, the bars and the options are mostly tested by examples. A script runs 100,000
-spans that are wide, deep, looping or all orphans. Another checks that the time stays short for 16
-arrangements of times and parents, and a third for 100,000 runs and placeholders that overlap in
-five ways. Speed is only tested.
+**The tests** compare parents, own times, runs, shapes, pages, critical paths and a summary's own
+times, path times, savings and line on lost parents with slow models, on generated spans. They read
+generated waterfalls back, and check each row's times, path time, parent and run. They also check
+that the printed report has one row for each span, and doesn't depend on the order of the records or
+on which file each is in. Parsing, similar names, the rest of a summary, the bars and the options
+are mostly tested by examples. A script runs 100,000 spans that are wide, deep, looping or all
+orphans. Another checks that the time stays short for 16 arrangements of times and parents, and a
+third for 100,000 runs and placeholders that overlap in five ways. A fourth runs `--by page` on
+100,000 spans in eight arrangements. Speed is only tested.
 
 **Checked at run time:** that a span doesn't end before it starts, and that its times are in range.
 A line that breaks either is skipped with a warning. Indexes and arithmetic that the compiler can't
