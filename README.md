@@ -142,8 +142,8 @@ Critical path, mean of all and of the slowest 1:
   be less than a run's own line says.
 
 The records have only times, and don't say who waited for whom, so the path has limits:
-- **Siblings that overlap even slightly count as concurrent.** Only one of them is on the path, and
-  the other's time may show as their parent's path time.
+- **Siblings that overlap even slightly count as concurrent.** At most one of two is on the path,
+  and the other's time may show as their parent's path time.
 - **A child that outlives its parent counts as waited for,** until its parent's stretch ends, even
   if the parent only started it and went on.
 
@@ -200,7 +200,8 @@ one kind, how long one run lasts and what it saves.
   those of one kind in one request is never more than its page time.
 
 That the path goes on through every child that's chosen, that each row gets the rest of its stretch,
-and that every call and run which should be kept is, are only tested.
+that no call or run is dropped wrongly, and that a summary counts just the runs that are kept, are
+only tested.
 
 **The report**
 - Every request is in exactly one shape, or with `--by page` in exactly one page.
