@@ -1,9 +1,9 @@
 # Notes
 
 ## Open questions about the spec
-- **Should a page's line on lost parents count time outside the entry?** Here it does: it's the mean
-  of the figure that a shape adds up. So a lost parent's work after the page has answered counts,
-  though no row can show that as path time, and the figure can be more than the page time.
+- **What if several spans of CALLER enclose an orphan?** `--caller` was asked to have it adopted by
+  "the span of CALLER that encloses it". Here rule 4 still decides, so none of them adopts it, even
+  if one is below the others. The placeholder says "more than one plausible parent".
 
 ## Rules that must always hold
 1. Each distinct span appears once, however often it was recorded and whatever its parent is.
@@ -21,7 +21,11 @@
 10. A request with 100,000 runs or placeholders, overlapping in any way, takes only seconds.
 11. A request's path times are never negative, and add up exactly to its page time.
 12. Every request is in exactly one page.
-13. A request of 100,000 spans, however deep or wide, takes only seconds in either report.
+13. A request of 100,000 spans, however deep or wide, takes only seconds in either report, with or
+    without `--caller`.
+14. With `--caller SERVICE=CALLER`, an orphan of SERVICE is never adopted by a span of any service
+    but CALLER.
+15. A page's figure for lost parents is never more than its mean page time.
 
 ## Other rules
 - The input is JSON Lines.
@@ -32,14 +36,19 @@
   id), which is shown at the top level with a note.
 - A span that names no parent is a root, and is never adopted. A request may have several.
 - Any recorded span of the request is a plausible parent, except those known to be below the lost
-  parent. So if both a handler and the root above it enclose an orphan, neither adopts it.
+  parent, and those that `--caller` rules out. So if both a handler and the root above it are
+  plausible and enclose an orphan, neither adopts it.
+- Each orphan's plausible parents go by its own service. So `--caller` for one orphan doesn't settle
+  a sibling of another service that has several, and then neither is adopted.
+- Giving one SERVICE twice in `--caller` is a wrong option even if the CALLER is the same.
 - `-0`, `0.0` and `0x0` are ordinary ids. An unquoted `00` isn't JSON, so its line is damaged.
 - A span whose parent is just zeros and is its own id is a plain root, with no note. Other spans
   that name that id are its children.
 - Records are compared as they're written, so one with the parent `0` disagrees with one that has no
   parent, or `"00"`.
 - A span encloses one that starts or ends at the same time. There's no allowance for clock skew.
-- Adoptions are judged on the records alone. If some would form a loop, all of those are refused.
+- Adoptions are judged on the records and `--caller` alone. If some would form a loop, all of those
+  are refused, even one that would be made without `--caller`.
 - An adopted orphan counts as its new parent's child: for waiting, for runs and for the shape.
 - A placeholder is at the top level, after the roots, and covers just its children's times. Its own
   time is unknown, and its time isn't subtracted from any span's.
@@ -59,7 +68,8 @@
 - The number of calls doesn't change a shape, so carts with 3 and 30 items are in one group.
 - A request lasts from its first start to its last end. Shapes are listed by their requests' total
   time, and requests slowest first.
-- The line on lost parents is printed even for 0 ms, and doesn't change the exit code.
+- The line on lost parents is printed even for 0 ms, and doesn't change the exit code. A page's counts
+  only time within each request's entry, and a shape's counts all of it.
 - A shape lists the three kinds of call with the most own time. The percentages are of all the own
   time, which exceeds the requests' time if calls ran concurrently.
 - "Up to N in a row" and "in N requests" count every run, even one that adds nothing to the saving.
