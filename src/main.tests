@@ -812,3 +812,32 @@ test "--by page works with --request, --min-run, --unit and color" with scenario
     expect shown.count("\u{1b}[33m") == 2
   })
 }
+
+test "a page counts lost parents within its entries, and warns even of 0 ms" with scenarios {
+  r1 = in_request("r1", [
+    web("a", "", 0, 100, "GET /cart/7"),
+    call("mail", "b", "x", 80, 300, "send"),
+  ])
+  r2 = in_request("r2", [web("a", "", 0, 60, "GET /cart/8")])
+  r3 = in_request("r3", [web("a", "", 0, 50, "POST /pay"), call("mail", "b", "x", 70, 400, "send")])
+
+  expect_report("--by page --slowest 0", r1 + r2 + r3, """
+    5 spans in 3 requests of 2 pages
+    Times are in ms. █ is own time, ░ is waiting for children, and · is a lost parent.
+
+    === Page 1: web: GET /cart/?
+    2 requests, median 80 ms, slowest 100 ms
+    Lost parents cover 10 ms per request, which their callers may show as path time.
+    Critical path, mean of all and of the slowest 1:
+      80 ms  100%  100 ms  100%  web: GET /cart/?
+    (2 waterfalls not shown)
+
+    === Page 2: web: POST /pay
+    1 request, of 50 ms
+    Lost parents cover 0 ms per request, which their callers may show as path time.
+    Critical path, mean of all and of the slowest 1:
+      50 ms  100%  50 ms  100%  web: POST /pay
+    (1 waterfall not shown)
+
+    """)
+}

@@ -32,11 +32,20 @@ fn mean(total: i128, requests: Size) -> Text { "{as_milliseconds(total / request
 fn lost_parents(trees: [Tree]) -> Text {
   claim result.is_empty() == trees.all(tree => tree.placeholders.is_empty())
 
-  times = trees.filter_map(tree => tree.lost_time())
-  if times.is_empty() { return "" }
+  if trees.all(tree => tree.placeholders.is_empty()) { return "" }
 
-  covered = mean(times.sum(time => i128(time)), trees.size)
-  "Lost parents cover {covered} per request, which their callers may show as path time.\n"
+  covered = as_milliseconds(mean_lost_time(trees))
+  "Lost parents cover {covered} ms per request, which their callers may show as path time.\n"
+}
+
+// Only time within the entries counts, since no row can show the rest as path time.
+fn mean_lost_time(trees: [Tree]) -> i128 {
+  require trees.size > 0
+
+  // It's never more than the mean page time.
+  claim 0 <= result <= total_page_time(trees) / trees.size
+
+  trees.sum(tree => i128(tree.lost_page_time())) / trees.size
 }
 
 // A time that's added up over all of a page's requests, and over its slowest tenth.

@@ -58,9 +58,16 @@ test "a page that takes no time has nothing to list, and its name can't control 
   expect not summarize([visit(9, [("\u{1b}", 5)])]).contains("\u{1b}")
 }
 
-test "lost parents count in full, even after the entry has ended" {
-  expect summarize([visit(1000) + [sample("o", "x", 5, 15)], visit(1000), visit(1000)]).lines()[2]
-    == "Lost parents cover 3.333 ms per request, which their callers may show as path time."
+test "lost parents count only while the entry is running" {
+  (start, end, covered) = each((5, 15, "0"), (1, 15, "0"), (-5, 0, "0"), (-5, 15, "0.333"))
+  orphan = sample("o", "x", start, end)
+  expect summarize([visit(1000) + [orphan], visit(1000), visit(1000)]).lines()[2]
+    == "Lost parents cover {covered} ms per request, which their callers may show as path time."
+}
+
+test "a placeholder that's the entry covers just the page time" {
+  expect summarize([[sample("o", "x", 0, 10), sample("p", "y", 5, 30)]])
+    .contains("1 request, of 10 ms\nLost parents cover 10 ms per request")
 }
 
 test "totals can be too large for an Int" {
@@ -87,6 +94,17 @@ fn model_totals(trees: [Tree]) -> Map<(Text, Text), Int> {
   }
 
   totals
+}
+
+// Cuts the entry wherever a placeholder starts or ends, and adds up the pieces that one covers.
+fn model_lost_time(tree: Tree) -> Int {
+  entry = tree.time(tree.forest.order[0])
+  lost = tree.placeholders.map(placeholder => placeholder.time)
+  cuts = (lost + [entry]).flat_map(time => [time.start, time.end]).sorted()
+  List
+    .filled_by(cuts.size - 1, at => Interval { start: cuts[at], end: cuts[at + 1] })
+    .filter(piece => entry.encloses(piece) and lost.any(time => time.encloses(piece)))
+    .sum(piece => piece.length())
 }
 
 fn model_cells(total: Int, whole: Int, requests: Int) -> Text {
@@ -125,7 +143,7 @@ test "the path's list and the line on lost parents are those that a slow model f
   })
 
   has_placeholder = trees.any(tree => not tree.placeholders.is_empty())
-  covered = as_milliseconds(trees.sum(tree => tree.lost_time() else 0) / trees.size)
+  covered = as_milliseconds(trees.sum(tree => model_lost_time(tree)) / trees.size)
   expect text.count("Lost parents") == Int(has_placeholder)
   if has_placeholder {
     expect text.lines()[2].starts_with("Lost parents cover {covered} ms per")

@@ -260,3 +260,12 @@ pub fn Tree.lost_time(self) -> Int? {
   extent = @extent()
   extent.length() - own_time(extent, @placeholders.map(placeholder => placeholder.time))
 }
+
+// Returns how much of the entry's time at least one placeholder is running.
+pub fn Tree.lost_page_time(self) -> Int {
+  spec times = @placeholders.map(placeholder => placeholder.time)
+  claim result == @page_time() - idle_count(times, @time(@entry()).start, @time(@entry()).end)
+  claim 0 <= result <= @page_time()
+
+  @page_time() - own_time(@time(@entry()), @placeholders.map(placeholder => placeholder.time))
+}
