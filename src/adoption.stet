@@ -1,7 +1,7 @@
 // Decides whether the orphans of a lost parent can be given another one.
 import ./lineage { Lineage }
 import ./loops { is_on_a_loop, on_loops }
-import ./shortlist { are_shortlists, qualifies, shortlists }
+import ./shortlist { are_shortlists, is_of, qualifies, shortlists, started_by }
 
 pub table Refusal | reason: Str {
   not_enclosed    | "no plausible parent encloses all of its children"
@@ -15,11 +15,13 @@ pub type Verdict = adopted(parent: Size) | refused(Refusal)
 pub data Family { lost_id: Text, orphans: List<Size>, verdict: Verdict }
 
 // Any span of the request is a plausible parent, unless it's below the orphan's own lost parent.
-// That rules out the orphan, its siblings and their descendants.
+// That rules out the orphan, its siblings and their descendants. If the orphan's service has a
+// caller, the spans of every other service are ruled out too.
 pub spec fn is_plausible_and_encloses(lineage: Lineage, candidate: Int, orphan: Int) -> Bool {
   outer = lineage.spans.get(candidate) else return false
   inner = lineage.spans.get(orphan) else return false
   top = lineage.spans.get(lineage.forest.places[candidate].top) else return false
+  if lineage.callers.get(inner.service) is some(caller) and outer.service != caller { return false }
   top.parent != inner.parent
     and outer.time.start <= inner.time.start
     and inner.time.end <= outer.time.end
@@ -106,7 +108,7 @@ spec fn Verdict.parent(self) -> Size? {
   if self is :adopted(parent) { parent } else { none }
 }
 
-// Each family is judged on the records alone, so that no guess rests on another.
+// Each family is judged on the lineage alone, so that no guess rests on another.
 pub fn judge_families(lineage: Lineage) -> List<Family> {
   claim lists_families(result, lineage)
   claim every family in result { is_justified(lineage, family) }
@@ -188,19 +190,20 @@ fn judge_one(lineage: Lineage, lists: [List<Size>], orphan: Size) -> Verdict {
   }
 
   child = lineage.spans[orphan]
-  started = lineage.spans.partition_point(span => span.time.start <= child.time.start)
-  candidates = lists[started - 1].filter(node => {
+  candidates = lists[orphan].filter(node => {
     top = lineage.spans[lineage.forest.places[node].top]
     top.parent != child.parent and child.time.end <= lineage.spans[node].time.end
   })
 
   prove every node in 0..lineage.spans.size {
     is_plausible_and_encloses(lineage, node, orphan)
-      == (node < started and qualifies(lineage, node, child.parent, child.time.end))
+      == (node < started_by(lineage, orphan)
+        and is_of(lineage, node, lineage.caller_of(orphan))
+        and qualifies(lineage, node, child.parent, child.time.end))
   }
 
   prove candidates.size
-    == lists[started - 1].count(node => qualifies(lineage, node, child.parent, child.time.end))
+    == lists[orphan].count(node => qualifies(lineage, node, child.parent, child.time.end))
   prove every node in candidates { is_plausible_and_encloses(lineage, node, orphan) }
   prove every node in 0..lineage.spans.size {
     if is_plausible_and_encloses(lineage, node, orphan) {

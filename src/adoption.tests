@@ -1,9 +1,9 @@
-import ./samples { sample }
+import ./samples { Service, callers_of, sample }
 import ./span { Span }
 
 // Says what happens to each lost parent's children, as in "x:a y:ambiguous".
-fn verdicts(spans: [Span]) -> Text {
-  lineage = Lineage(spans)
+fn verdicts(spans: [Span], callers: [(Service, Service)] = []) -> Text {
+  lineage = Lineage(spans, callers_of(callers))
   parts = judge_families(lineage).map(family => match family.verdict {
     :adopted(parent) => "{family.lost_id}:{lineage.spans[parent].id}"
     :refused(refusal) => "{family.lost_id}:{refusal.name}"
@@ -54,4 +54,55 @@ test "a loop through the orphans' descendants is refused too" {
   ]
 
   expect verdicts(spans) == "x:would_loop y:would_loop"
+}
+
+// A page, its call to the cart, and a query that both of them enclose.
+fn lost_query() -> List<Span> {
+  [
+    Service.web.span("a", "", 0, 100),
+    Service.cart.span("b", "a", 10, 90),
+    Service.db.span("o", "x", 20, 30),
+  ]
+}
+
+test "only the spans of an orphan's own caller are plausible, even if there are none" {
+  expect verdicts(lost_query(), [(:db, :cart)]) == "x:b"
+  expect verdicts(lost_query(), [(:db, :web)]) == "x:a"
+  expect verdicts(lost_query(), [(:db, :db)]) == "x:not_enclosed"
+  expect verdicts(lost_query(), [(:cart, :web)]) == "x:ambiguous"
+}
+
+test "an orphan that two of its caller's spans enclose isn't adopted" {
+  (start, end) = each((15, 40), (20, 30))
+  second = Service.cart.span("z", each("a", "b"), start, end)
+  expect verdicts(lost_query() + [second], [(:db, :cart)]) == "x:ambiguous"
+}
+
+test "a caller's span isn't plausible if it's below the lost parent" {
+  expect verdicts(lost_query() + [Service.cart.span("c", "o", 20, 30)], [(:db, :cart)]) == "x:b"
+}
+
+test "a caller's span is found among any number of longer ones" {
+  crowd = List.filled_by(9, n => Service.web.span("{n}", "a", 2 * n, 99))
+  expect verdicts(lost_query() + crowd, [(:db, :cart)]) == "x:b"
+}
+
+test "siblings of different services are adopted together or not at all" {
+  spans = lost_query() + [Service.web.span("p", "x", 40, 50)]
+  expect verdicts(spans, [(:db, :cart), (:web, :cart)]) == "x:b"
+  expect verdicts(spans, [(:db, :cart), (:web, :web)]) == "x:not_enclosed"
+  expect verdicts(spans, [(:db, :cart)]) == "x:ambiguous"
+}
+
+test "a caller that would close a loop undoes the other adoption on it" {
+  spans = [
+    Service.web.span("a", "", 0, 30),
+    Service.db.span("o", "x", 10, 20),
+    Service.db.span("c", "o", 50, 80),
+    Service.web.span("p", "y", 60, 70),
+    Service.cart.span("d", "p", 0, 30),
+  ]
+
+  expect verdicts(spans) == "x:ambiguous y:c"
+  expect verdicts(spans, [(:db, :cart)]) == "x:would_loop y:would_loop"
 }

@@ -1,13 +1,17 @@
-// What one request's records say about who called whom, before anything is guessed.
+// What one request's records and the user say about who called whom, before anything is guessed.
 import ./forest { Forest }
 import ./loops { is_cut }
 import ./span { Span }
+
+// For some services, the only service that calls each. All of the requests share one copy.
+pub type Callers = Frozen<Map<Text, Text>>
 
 // A span's node in the forest is its position in `spans`.
 pub type Lineage {
   pub readonly spans: List<Span>,
   pub readonly forest: Forest,                  // An orphan is a top here.
   pub readonly orphans: Map<Text, List<Size>>,  // The spans that name each lost parent.
+  pub readonly callers: Callers,
 }
   claim @forest.places.size == @spans.size
   claim @spans.all_distinct(span => span.id)
@@ -88,9 +92,10 @@ fn clear_zero_parents(edit spans: List<Span>) {
   }
 }
 
-pub fn Lineage.new(take spans: List<Span>) -> Lineage {
+pub fn Lineage.new(take spans: List<Span>, callers: Callers) -> Lineage {
   proved require spans.all_distinct(span => span.id)
   claim is_permutation(result.spans, without_zero_parents(old spans))
+  claim identical(result.callers, callers)
 
   clear_zero_parents(edit spans)
 
@@ -116,8 +121,11 @@ pub fn Lineage.new(take spans: List<Span>) -> Lineage {
     if span.parent is some(id) and not nodes.has(id) { orphans.get_or_insert(id, []).push(node) }
   }
 
-  Lineage { spans, forest: Forest(parents), orphans }
+  Lineage { spans, forest: Forest(parents), orphans, callers }
 }
+
+// Returns the only service that calls this span's, or none if any may.
+pub fn Lineage.caller_of(self, node: Size) -> Text? { @callers.get(@spans[node].service) }
 
 // Two spans are related if their tops name the same parent, or both name none. So the spans that
 // are related to an orphan are those below its lost parent.

@@ -1,5 +1,6 @@
 // Spans for the tests of every module.
 import ./interval { Interval, Time }
+import ./lineage { Callers }
 import ./span { Span }
 
 // Returns a span of the request "t". A parent of "" is none, and the times are in milliseconds.
@@ -60,4 +61,15 @@ pub fn is_zero_id(id: Str) -> Bool { zero_like_ids[..3].any(zero => zero == id) 
 
 pub fn in_request(trace: Str, spans: [Span]) -> List<Span> {
   spans.map(span => Span { ..span, trace })
+}
+
+// There are few services too, so that a caller often has several spans, or none.
+pub type Service = web | cart | db
+
+pub fn callers_of(pairs: [(Service, Service)]) -> Callers {
+  Frozen.of(Map.of(pairs, ((service, caller)) => ("{service.name}", "{caller.name}")))
+}
+
+pub fn Service.span(self, id: Str, parent: Str, start: Int, end: Int) -> Span {
+  Span { ..sample(id, parent, start, end), service: @name }
 }

@@ -10,14 +10,19 @@ pub spec fn qualifies(lineage: Lineage, node: Int, lost: Text?, until: Int) -> B
   top.parent != lost and until <= span.time.end
 }
 
-// It stands for the first `count` spans. Any search that one of those qualifies for finds that span
-// on the list, or else two others.
-pub spec fn is_shortlist(lineage: Lineage, listed: [Size], count: Int) -> Bool {
+// Here a service of none stands for every service.
+pub spec fn is_of(lineage: Lineage, node: Int, service: Text?) -> Bool {
+  lineage.spans.get(node) is some(span) and (service is none or service == span.service)
+}
+
+// It stands for those of the first `count` spans that are of `service`. Any search that one of
+// those qualifies for finds that span on the list, or else two others.
+pub spec fn is_shortlist(lineage: Lineage, listed: [Size], service: Text?, count: Int) -> Bool {
   listed.all_distinct(node => node)
-    and every node in listed { node < count }
+    and every node in listed { node < count and is_of(lineage, node, service) }
     and every node in 0..count {
       every lost: Text?, until: Int {
-        if qualifies(lineage, node, lost, until) {
+        if is_of(lineage, node, service) and qualifies(lineage, node, lost, until) {
           listed.has(node) or listed.count(other => qualifies(lineage, other, lost, until)) >= 2
         }
       }
@@ -25,32 +30,80 @@ pub spec fn is_shortlist(lineage: Lineage, listed: [Size], count: Int) -> Bool {
 }
 
 pub spec fn are_shortlists(lineage: Lineage, lists: [List<Size>]) -> Bool {
-  every last, listed in lists { is_shortlist(lineage, listed, last + 1) }
+  lists.size <= lineage.spans.size and every node, listed in lists {
+    is_shortlist(lineage, listed, lineage.caller_of(node), started_by(lineage, node))
+  }
 }
 
-// Returns a shortlist for each span, which stands for that span and all that are before it.
+// How many spans start no later than this one does. They're the first so many.
+pub spec fn started_by(lineage: Lineage, node: Size) -> Int {
+  opaque
+
+  require node < lineage.spans.size
+  claim node < result <= lineage.spans.size
+  claim every other, span in lineage.spans {
+    (other < result) == (span.time.start <= lineage.spans[node].time.start)
+  }
+
+  lineage.spans.find_where(span => span.time.start > lineage.spans[node].time.start)
+    else lineage.spans.size
+}
+
+// Returns a shortlist for each span. It stands for the spans that start no later than that one, and
+// if its service has a caller, for just the caller's.
 //
 // None has more than four spans, since one of any five is redundant: the first to end of three that
 // are related, or if no three are, the first to end of all five.
 pub fn shortlists(lineage: Lineage) -> List<List<Size>> {
   claim result.size == lineage.spans.size and are_shortlists(lineage, result)
 
-  var lists = List<List<Size>>(), listed = List<Size>()
-  for node in 0..lineage.spans.size {
-    invariant lists.size == node and are_shortlists(lineage, lists)
-    invariant is_shortlist(lineage, listed, node)  // It stands for the spans so far.
+  // A span joins at most two of these, however many callers there are.
+  var by_caller = Map<Text?, List<Size>>()
+  for node in 0..lineage.spans.size { by_caller[lineage.caller_of(node)] = [] }
 
-    listed.push(node)
-    drop_one_redundant(lineage, edit listed, node + 1)
-    lists.push(listed)
+  var lists = List<List<Size>>(), started: Size = 0
+  for node, span in lineage.spans {
+    invariant lists.size == node and are_shortlists(lineage, lists)
+    invariant started == if node == 0 { 0 } else { started_by(lineage, node - 1) }
+    invariant stand_for(lineage, by_caller, started)
+
+    while lineage.spans.get(started) is some(next) and next.time.start <= span.time.start {
+      invariant started <= started_by(lineage, node) and stand_for(lineage, by_caller, started)
+
+      add_span(lineage, edit by_caller, started)
+      started += 1
+    }
+
+    lists.push(by_caller[lineage.caller_of(node)])
   }
 
   lists
 }
 
-fn drop_one_redundant(lineage: Lineage, edit listed: List<Size>, count: Int) {
-  proved require count <= lineage.spans.size and is_shortlist(lineage, listed, count)
-  claim is_shortlist(lineage, listed, count)
+spec fn stand_for(lineage: Lineage, by_caller: Map<Text?, List<Size>>, count: Int) -> Bool {
+  every service, listed in by_caller { is_shortlist(lineage, listed, service, count) }
+}
+
+fn add_span(lineage: Lineage, edit by_caller: Map<Text?, List<Size>>, node: Size) {
+  proved require node < lineage.spans.size and stand_for(lineage, by_caller, node)
+  claim stand_for(lineage, by_caller, node + 1)
+
+  own: Text? = lineage.spans[node].service
+  if edit by_caller.get(own) is some(listed) { add_to_list(lineage, edit listed, own, node) }
+  if edit by_caller.get(none) is some(listed) { add_to_list(lineage, edit listed, none, node) }
+}
+
+fn add_to_list(lineage: Lineage, edit listed: List<Size>, service: Text?, node: Size) {
+  proved require is_of(lineage, node, service) and is_shortlist(lineage, listed, service, node)
+  claim is_shortlist(lineage, listed, service, node + 1)
+
+  listed.push(node)
+  drop_one_redundant(lineage, edit listed, service, node + 1)
+}
+
+fn drop_one_redundant(lineage: Lineage, edit listed: List<Size>, service: Text?, count: Int) {
+  proved require count <= lineage.spans.size and is_shortlist(lineage, listed, service, count)
+  claim is_shortlist(lineage, listed, service, count)
 
   at = listed.find_where(node => is_redundant(lineage, listed, node)) else return
   spec before = listed

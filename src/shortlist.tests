@@ -1,10 +1,14 @@
-import ./samples { Letter, Tick, sample }
+import ./samples { Letter, Service, Tick, callers_of }
 
-test "no shortlist has more than four spans" (drawn: List<(Letter?, Tick, Tick)>) {
+test "no shortlist has more than four spans" (
+  drawn: List<(Service, Letter?, Tick, Tick)>,
+  callers: List<(Service, Service)>,
+) {
   spans = List.filled_by(drawn.size, id => {
-    (lost, start, length) = drawn[id]
-    sample("{id}", lost?.name else "", start, start + length)
+    (service, lost, start, length) = drawn[id]
+    service.span("{id}", lost?.name else "", start, start + length)
   })
 
-  for listed in shortlists(Lineage(spans)) { expect listed.size <= 4 }
+  lineage = Lineage(spans, each(callers_of([]), callers_of(callers)))
+  for listed in shortlists(lineage) { expect listed.size <= 4 }
 }

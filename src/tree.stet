@@ -5,7 +5,7 @@ import ./adoption {
 import ./forest { Forest, forest_has_no_loop }
 import ./interval { Interval, hull, is_hull }
 import ./kind { Kind }
-import ./lineage { Lineage, recorded_parents, without_zero_parents }
+import ./lineage { Callers, Lineage, recorded_parents, without_zero_parents }
 import ./loops { is_loop, is_on_a_loop }
 import ./own_time { idle_count, own_time }
 import ./span { Span }
@@ -73,14 +73,15 @@ pub spec fn may_link(lineage: Lineage, placeholders: [Placeholder], node: Int, a
 }
 
 // The spans have to be one request's, each with an id of its own.
-pub fn Tree.new(take spans: List<Span>) -> Tree {
+pub fn Tree.new(take spans: List<Span>, callers: Callers = Frozen.of(Map())) -> Tree {
   require spans.size > 0
   proved require spans.all_distinct(span => span.id)
 
   // With the forest's claims, this says that a walk of the tree meets each span once.
   claim is_permutation(result.lineage.spans, without_zero_parents(old spans))
+  claim identical(result.lineage.callers, callers)
 
-  lineage = Lineage(spans)
+  lineage = Lineage(spans, callers)
   var parents = lineage.forest.parents()
   var placeholders = List<Placeholder>()
   families = judge_families(lineage)
@@ -184,6 +185,19 @@ pub proof fn only_a_loop_leaves_a_span_at_the_top(tree: Tree, node: Size) {
   require node < tree.lineage.spans.size, tree.lineage.spans[node].parent is not none
   claim tree.forest.places[node].parent is not none
     or is_on_a_loop(recorded_parents(tree.lineage.spans), node)
+}
+
+// A span whose service has a caller is never below another service's span, unless it names that
+// one.
+pub proof fn only_its_caller_adopts_a_span(tree: Tree, node: Size, above: Size) {
+  require node < tree.lineage.spans.size, above < tree.lineage.spans.size
+  require tree.forest.places[node].parent == above
+
+  spec child = tree.lineage.spans[node]
+  spec parent = tree.lineage.spans[above]
+  claim if tree.lineage.callers.get(child.service) is some(caller) {
+    parent.service == caller or child.parent == parent.id
+  }
 }
 
 pub type Node = recorded(read Span) | lost(read Placeholder)

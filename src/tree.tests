@@ -1,5 +1,5 @@
 import random
-import ./samples { Sketch, distinct_spans, is_zero_id, sample }
+import ./samples { Letter, Service, Sketch, Tick, callers_of, distinct_spans, is_zero_id, sample }
 
 // Writes a tree as in "a(b c) ?x(d)", where ?x is the placeholder for x.
 fn outline(spans: [Span]) -> Text {
@@ -94,7 +94,7 @@ fn comes_first(a: Span, b: Span) -> Bool {
   (a.time.start, b.time.end, a.id) <= (b.time.start, a.time.end, b.id)
 }
 
-fn model_parents(spans: [Span]) -> Map<Text, Text> {
+fn model_parents(spans: [Span], callers: Map<Text, Text> = Map()) -> Map<Text, Text> {
   var named = Map<Text, Text>()
   for span in spans {
     parent = span.parent else continue
@@ -122,6 +122,9 @@ fn model_parents(spans: [Span]) -> Map<Text, Text> {
       .map(
         sibling => spans.filter(
           span => not ancestors(known, span.id).has(lost)
+            and callers.all(
+              (service, caller) => sibling.service != service or span.service == caller
+            )
             and span.time.start <= sibling.time.start
             and span.time.end >= sibling.time.end
         )
@@ -142,15 +145,37 @@ fn model_parents(spans: [Span]) -> Map<Text, Text> {
   parents
 }
 
-test "every span gets the parent that a slow model gives it" (first: Sketch, others: List<Sketch>) {
-  sketches = [first] + others
-  zero_like = Map.of(sketches, sketch => (sketch.id, sketch.zero_like_span())).values()
-  spans = each(distinct_spans(sketches), zero_like)
-  tree = Tree(spans)
+fn parents_in(tree: Tree) -> Map<Text, Text> {
   var parents = Map<Text, Text>()
   for node, place in tree.forest.places {
     if place.parent is some(above) { parents[name_of(tree, node)] = name_of(tree, above) }
   }
 
-  expect parents == model_parents(spans)
+  parents
+}
+
+test "every span gets the parent that a slow model gives it" (first: Sketch, others: List<Sketch>) {
+  sketches = [first] + others
+  zero_like = Map.of(sketches, sketch => (sketch.id, sketch.zero_like_span())).values()
+  spans = each(distinct_spans(sketches), zero_like)
+  expect parents_in(Tree(spans)) == model_parents(spans)
+}
+
+// The parents g and h are always lost, so most requests have orphans.
+test "with callers too, every span gets the parent that the model gives it" (
+  drawn: [(Service, Letter?, Tick, Tick); 6],
+  pairs: List<(Service, Service)>,
+) {
+  spans = List.filled_by(drawn.size, at => {
+    (service, parent, from, to) = drawn[at]
+    service.span(Letter.all[at].name, parent?.name else "", min(from, to), max(from, to))
+  })
+
+  for count in 1..=spans.size {
+    for given in 1..=3 {
+      callers = callers_of(pairs.first_items(given))
+      expect parents_in(Tree(spans[..count], callers))
+        == model_parents(spans[..count], callers.value)
+    }
+  }
 }
