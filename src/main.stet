@@ -11,10 +11,18 @@ import ./runs { MinRun }
 import ./timeline { Width }
 import ./waterfall { Style }
 
+// A service, and the only service that calls it.
+type CallerPair = (Text, Text)
+  where not it.0.is_empty() and not it.1.is_empty(), "needs a name on each side of the ="
+
+type CallerPairs = List<CallerPair>
+  where Set.of(it.map(pair => pair.0)).size == it.size, "can't be given twice for one service"
+
 // Builds each request's call tree from spans, which are read as one JSON object per line.
 data Options {
   files: List<cli.FileOrDash>,  // where the spans are (default: standard input)
   grouping: Grouping = :shape,  // what to group the requests by
+  callers: CallerPairs,         // let only spans of CALLER adopt the orphans of SERVICE
   request: Text?,               // report only on the request with this trace
   slowest: Size?,               // print only the N slowest waterfalls of each shape or page
   unit: Unit = :ms,             // what a start or an end counts, if it's a number
@@ -23,7 +31,11 @@ data Options {
 }
 
 Options is cli.Cli {
-  files as "FILE", grouping as "--by", request as "--request TRACE", unit as "--unit"
+  files as "FILE",
+  grouping as "--by",
+  callers as "--caller SERVICE=CALLER",
+  request as "--request TRACE",
+  unit as "--unit"
 }
 
 // The spans that have been read, and whether any input had to be left out.
@@ -127,6 +139,7 @@ fn main() -> u8 {
   style = Style { width: options.width, has_color }
   settings = Settings {
     grouping: options.grouping,
+    callers: Frozen.of(Map.of(options.callers, pair => pair)),
     min_run: options.min_run,
     style,
     slowest: options.slowest,

@@ -1,7 +1,7 @@
 // Puts the whole report together: each shape's or page's summary, followed by its waterfalls.
 import ./collection { Collection }
 import ./groups { Group }
-import ./lineage { without_zero_parents }
+import ./lineage { Callers, without_zero_parents }
 import ./page_summary { page_summary }
 import ./pages { group_by_page }
 import ./runs { MinRun, find_runs }
@@ -14,11 +14,18 @@ import ./waterfall as waterfalls { Style, waterfall }
 pub type Grouping = shape | page
 
 // `slowest` is how many waterfalls to print for each group, or none for all of them.
-pub data Settings { grouping: Grouping, min_run: MinRun, style: Style, slowest: Size? = none }
+pub data Settings {
+  grouping: Grouping,
+  callers: Callers,
+  min_run: MinRun,
+  style: Style,
+  slowest: Size? = none,
+}
 
-// The tree has each of the request's spans once, and no others.
-spec fn is_tree_of(collection: Collection, trace: Text, tree: Tree) -> Bool {
+// The tree has each of the request's spans once, and no others. Its adoptions follow `callers`.
+spec fn is_tree_of(collection: Collection, callers: Callers, trace: Text, tree: Tree) -> Bool {
   collection.requests.get(trace) is some(spans)
+    and identical(tree.lineage.callers, callers)
     and is_permutation(
       tree.lineage.spans,
       without_zero_parents(spans.entry_list().map(entry => entry.value)),
@@ -34,7 +41,9 @@ pub fn write_report<E>(collection: Collection, settings: Settings, add: fn([u8])
 
   claim if succeeds and settings.slowest is none {
     every trace, _ in collection.requests {
-      any waterfall(tree, _, _, _) returned _ { is_tree_of(collection, trace, tree) }
+      any waterfall(tree, _, _, _) returned _ {
+        is_tree_of(collection, settings.callers, trace, tree)
+      }
     }
   } except [add]
 
@@ -43,7 +52,7 @@ pub fn write_report<E>(collection: Collection, settings: Settings, add: fn([u8])
     add,
   ]
 
-  groups = group_requests(collection, settings.grouping)
+  groups = group_requests(collection, settings)
   spans = collection.requests.map((_, each) => each.size).sum().with_noun("span", "spans")
   requests = collection.requests.size.with_noun("request", "requests")
   noun = settings.grouping.name
@@ -82,21 +91,21 @@ pub fn write_report<E>(collection: Collection, settings: Settings, add: fn([u8])
   }
 }
 
-fn group_requests(collection: Collection, grouping: Grouping) -> List<Group> {
+fn group_requests(collection: Collection, settings: Settings) -> List<Group> {
   // The groups have a tree for each request, and no more trees than that.
   claim result.sum(group => group.trees.size) == collection.requests.size
   claim every trace, _ in collection.requests {
     any group in result {
-      any tree in group.trees { is_tree_of(collection, trace, tree) }
+      any tree in group.trees { is_tree_of(collection, settings.callers, trace, tree) }
     }
   }
 
-  trees = collection.requests.map((_, spans) => Tree(spans.values()))
+  trees = collection.requests.map((_, spans) => Tree(spans.values(), settings.callers))
   prove every trace, _ in collection.requests {
-    any tree in trees { is_tree_of(collection, trace, tree) }
+    any tree in trees { is_tree_of(collection, settings.callers, trace, tree) }
   }
 
-  match grouping {
+  match settings.grouping {
     :shape => group_by_shape(trees)
     :page => group_by_page(trees)
   }

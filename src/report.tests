@@ -1,13 +1,24 @@
 import random
-import ./samples { Sketch, in_request, is_zero_id, sample }
+import ./samples { Service, Sketch, callers_of, in_request, is_zero_id, sample }
 import ./span { Span }
 
-fn report_on(records: [Span], grouping: Grouping, slowest: Size? = none) -> List<u8> {
+fn report_on(
+  records: [Span],
+  grouping: Grouping,
+  slowest: Size? = none,
+  callers: [(Service, Service)] = [],
+) -> List<u8> {
   var collection = Collection(), output = List<u8>()
   for record in records { _ = collection.add(record) }
   write_report(
     collection,
-    Settings { grouping, min_run: 2, style: Style { width: 10 }, slowest },
+    Settings {
+      grouping,
+      callers: callers_of(callers),
+      min_run: 2,
+      style: Style { width: 10 },
+      slowest,
+    },
     piece => output.extend(piece),
   )
   output
@@ -57,6 +68,8 @@ test "shuffling and repeating the records doesn't change the report" (
   rng.shuffle(edit shuffled)
   grouping = each(Grouping.all)
   expect report_on(shuffled, grouping) == report_on(records, grouping)
+  expect report_on(shuffled, grouping, callers: [(:db, :db)])
+    == report_on(records, grouping, callers: [(:db, :db)])
 }
 
 test "each distinct span has one row, in its own request" (drawn: List<(Trace, Sketch)>) {
