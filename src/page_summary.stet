@@ -43,7 +43,7 @@ fn mean_lost_time(trees: [Tree]) -> i128 {
   require trees.size > 0
 
   // It's never more than the mean page time.
-  claim 0 <= result <= total_page_time(trees) / trees.size
+  claim if total_page_time(trees) returns total { 0 <= result <= total / trees.size }
 
   trees.sum(tree => i128(tree.lost_page_time())) / trees.size
 }
