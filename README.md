@@ -68,6 +68,7 @@ really was 0 is lost, its children show as roots.
 | Option | What it does |
 |-|-|
 | `--by shape\|page` | says what to group the requests by (default `shape`) |
+| `--caller SERVICE=CALLER` | lets only spans of CALLER adopt the orphans of SERVICE, as described below |
 | `--request TRACE` | reports on just that request |
 | `--slowest N` | prints only the N slowest waterfalls of each shape or page, and with 0 just the summaries |
 | `--unit s\|ms\|us\|ns` | says what a numeric time counts (default `ms`) |
@@ -81,9 +82,9 @@ a file that can't be read, or a `--request` that isn't there.
 ## Reading the report
 - **Own time** is the part of a span when none of its children was running.
 - **An orphan** names a parent that was lost. Any other span of the request is a plausible parent,
-  unless it's below that same lost parent. The orphans of one lost parent are adopted together, and
-  only if each is enclosed by exactly one plausible parent, and it's the same one. Otherwise they go
-  below a placeholder, which says why.
+  unless it's below that same lost parent, or `--caller` rules it out. The orphans of one lost parent
+  are adopted together, and only if each is enclosed by exactly one plausible parent, and it's the
+  same one. Otherwise they go below a placeholder, which says why.
 - **Lost parents cover** the time when at least one of a request's placeholders is running, added up
   over the shape's requests. The records can't say who was waiting then, so that time is subtracted
   from no span, and a caller that only waited may be listed under "Most own time".
@@ -99,6 +100,21 @@ a file that can't be read, or a `--request` that isn't there.
   that only touch don't overlap. A summary adds that up over its requests. The savings of different
   kinds can't be added together, and a page gains only if it was waiting for those calls.
 - **A shape** is which kinds of call are below which, whatever their order and number.
+
+## Saying which service calls which
+Few orphans are adopted by their times alone, because the page's root encloses nearly everything. If
+you know that only `cart` calls `db`, say `--caller db=cart`. Then only spans of `cart` are plausible
+parents for an orphan of `db`, even in a request that has none. In the first example, `--caller
+db=web` has `web: POST /pay` adopt `db: INSERT receipt`, since `bank: charge` is ruled out.
+
+- Give it once for each SERVICE. It works with every other option.
+- The value is split at its first `=`, and the names match a span's `service` exactly. The two may be
+  the same, and neither has to be in the input. A value with no `=` or an empty side is a wrong
+  option, and so is giving one SERVICE twice.
+- An orphan that several plausible spans of CALLER enclose still isn't adopted.
+- Orphans of other services keep their plausible parents, and a span whose parent was recorded stays
+  where it is. The orphans of one lost parent are adopted together or not at all, even if their
+  services differ, so each of those services may need a `--caller`.
 
 ## The report by page
 ```
@@ -134,6 +150,8 @@ Critical path, mean of all and of the slowest 1:
   start, and repeats. Each child taken is treated likewise. Adopted orphans count as children.
 - **Path time** is the rest of a row's stretch, and may exceed its own time. Waterfalls show it in a
   `path` column, which is blank for rows off the path and adds up to the page time.
+- **Lost parents cover** counts only time within each request's entry, since no row can show the rest
+  as path time. It's a mean over all of the page's requests, and may be 0 ms.
 - **Both lists** give means per request: over all of the page's requests, and over its slowest
   tenth, rounded up. Percentages are of those requests' page time. Kinds under 1% in both are added
   up as `(others)`.
@@ -171,15 +189,17 @@ That every line of every file is read, and that a warning reaches standard error
 - A parent of just zeros counts as no parent exactly when no other span of the request has that id.
 - The orphans of a lost parent are adopted exactly when one span is the only plausible parent that
   encloses each of them, and adopting them makes no loop. Otherwise they're below its placeholder.
+- Given each service's caller, an orphan of that service is never adopted by a span of any service
+  but its caller.
 - There's a placeholder only for a lost parent whose orphans weren't adopted, and only one. It
   covers just their times, and the reason that it gives is true.
 - Own time is exactly the number of microseconds in a span when none of its children was running,
   so it's never negative.
 - The time that a request's lost parents cover is exactly the number of microseconds when at least
-  one of its placeholders is running.
+  one of its placeholders is running. For a page, it's exactly those that are within the entry.
 
 That the walk lists each span's descendants right after it, and siblings in order, is only tested.
-So is which ids count as just zeros.
+So are which ids count as just zeros, and reading the callers from `--caller`.
 
 **Runs**
 - A run has enough calls. They're children of one parent, have their spans' own kinds and times, and
@@ -205,9 +225,11 @@ only tested.
 
 **The report**
 - Every request is in exactly one shape, or with `--by page` in exactly one page.
-- Without `--slowest`, one waterfall is drawn for each request, from a tree of just its spans.
+- Without `--slowest`, one waterfall is drawn for each request, from a tree of just its spans that
+  follows the given callers.
 - Each waterfall is drawn with the runs of its own tree.
 - The line on lost parents is made exactly when one of a summary's requests has a placeholder.
+- A page's figure for lost parents is never negative, or more than its mean page time.
 
 That a group's requests have one shape or page, the order of groups and requests, a summary's totals
 and means over its requests and kinds, and all the text that's printed are only tested.
@@ -220,7 +242,8 @@ on which file each is in. Parsing, similar names, the rest of a summary, the bar
 are mostly tested by examples. A script runs 100,000 spans that are wide, deep, looping or all
 orphans. Another checks that the time stays short for 16 arrangements of times and parents, and a
 third for 100,000 runs and placeholders that overlap in five ways. A fourth runs `--by page` on
-100,000 spans in eight arrangements. Speed is only tested.
+100,000 spans in eight arrangements, and a fifth runs both reports on as many with up to 10,000
+`--caller` options. Speed is only tested.
 
 **Checked at run time:** that a span doesn't end before it starts, and that its times are in range.
 A line that breaks either is skipped with a warning. Indexes and arithmetic that the compiler can't
