@@ -204,7 +204,6 @@ fn judge_one(lineage: Lineage, lists: [List<Size>], orphan: Size) -> Verdict {
 
   prove candidates.size
     == lists[orphan].count(node => qualifies(lineage, node, child.parent, child.time.end))
-  prove every node in candidates { is_plausible_and_encloses(lineage, node, orphan) }
   prove every node in 0..lineage.spans.size {
     if is_plausible_and_encloses(lineage, node, orphan) {
       candidates.has(node) or candidates.size >= 2

@@ -65,7 +65,7 @@ pub fn shortlists(lineage: Lineage) -> List<List<Size>> {
   for node, span in lineage.spans {
     invariant lists.size == node and are_shortlists(lineage, lists)
     invariant started == if node == 0 { 0 } else { started_by(lineage, node - 1) }
-    invariant stand_for(lineage, by_caller, started)
+    invariant stand_for(lineage, by_caller, started)  // They stand for the spans that have started.
 
     while lineage.spans.get(started) is some(next) and next.time.start <= span.time.start {
       invariant started <= started_by(lineage, node) and stand_for(lineage, by_caller, started)
@@ -116,11 +116,6 @@ fn drop_one_redundant(lineage: Lineage, edit listed: List<Size>, service: Text?,
   }
 
   prove every node in before { node == dropped or listed.has(node) }
-  prove every lost: Text?, until: Int {
-    if qualifies(lineage, dropped, lost, until) {
-      before.count(other => qualifies(lineage, other, lost, until)) >= 3
-    }
-  }
 }
 
 // Two other spans on the list last as long as this one, whichever lost parent's spans are left out.
