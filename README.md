@@ -169,11 +169,13 @@ The records have only times, and don't say who waited for whom, so the path has 
 In either report, a million spans take about 5 seconds and 1 GB of memory.
 
 ## What's proved, and what's tested
-The proofs are about calls that return, so they don't rule out a crash. They start from what the
-parser makes of a line, and stop at the trees, runs and figures that are handed over to be drawn.
+The rules listed below are proved, though the proofs don't rule out a crash. The rules rest on these
+jobs that are only tested: parsing a line, reading the options (such as `--caller`), deciding which
+names are one kind of call, and printing the report. Choosing a request's entry is only tested too,
+so a rule about the entry or the page time holds for whichever top-level row was chosen.
 
 **Reading**
-- Records are gathered with one span for each trace and id, and adding one never loses another span.
+- One span is kept for each trace and id, and reading one span never loses another.
 - A line only adds the span that it records, and none that `--request` leaves out.
 - Of two records that disagree, the longer is kept. Swapping two records that follow each other
   doesn't change which spans are kept.
@@ -183,14 +185,15 @@ parser makes of a line, and stop at the trees, runs and figures that are handed 
 That every line of every file is read, and that a warning reaches standard error, are only tested.
 
 **Trees**
-- A walk of a request's tree meets each of its spans exactly once, and no span is its own ancestor.
+- A request's tree lists each of its spans exactly once, and no span is its own ancestor.
 - A span whose parent was recorded is below that parent. The one exception is the first span on a
   loop of recorded parents, which is at the top level. A span that names no parent is there too.
 - A parent of just zeros counts as no parent exactly when no other span of the request has that id.
 - The orphans of a lost parent are adopted exactly when one span is the only plausible parent that
-  encloses each of them, and adopting them makes no loop. Otherwise they're below its placeholder.
-- Given each service's caller, an orphan of that service is never adopted by a span of any service
-  but its caller.
+  encloses each of them, and adopting them makes no loop, even together with other adoptions.
+  Otherwise they're below the lost parent's placeholder.
+- With `--caller SERVICE=CALLER`, an orphan of SERVICE is never adopted by a span of any service but
+  CALLER.
 - There's a placeholder only for a lost parent whose orphans weren't adopted, and only one. It
   covers just their times, and the reason that it gives is true.
 - Own time is exactly the number of microseconds in a span when none of its children was running,
@@ -198,26 +201,25 @@ That every line of every file is read, and that a warning reaches standard error
 - The time that a request's lost parents cover is exactly the number of microseconds when at least
   one of its placeholders is running. For a page, it's exactly those that are within the entry.
 
-That the walk lists each span's descendants right after it, and siblings in order, is only tested.
-So are which ids count as just zeros, and reading the callers from `--caller`.
+The order of a tree's rows is only tested, and so is which ids count as just zeros.
 
 **Runs**
-- A run has enough calls. They're children of one parent, have their spans' own kinds and times, and
-  are of one kind. Each ends before the next starts, or just as it does.
+- A run has at least `--min-run` calls. They're children of one parent, and are of one kind. Each
+  ends before the next starts, or just as it does.
 - No span is in two runs, or twice in one. No call in a run overlaps a similar sibling.
 - Given how long each run lasts and what it saves, their combined saving is the largest sum that can
   be made with no two that overlap. It's never less than that of the best run, or more than any
   stretch of time that has all their calls, such as their request.
 
-That every run is found, and is as long as it can be, is only tested. So are which names count as
-one kind, how long one run lasts and what it saves.
+That every run is found, and is as long as it can be, is only tested. So are how long one run lasts
+and what it saves.
 
 **The critical path**
 - A request's path times are never negative, and add up exactly to its page time.
 - No row is on the path twice, or for any time outside its own and the entry's.
 - Given a row's stretch, its children are cut and chosen just as "The report by page" says.
-- A run that's kept has at least `--min-run` calls, and each is on the path uncut. The saving from
-  those of one kind in one request is never more than its page time.
+- A run that's kept for "Batching on the path" has at least `--min-run` calls, each on the path
+  uncut. In one request, the saving from such runs of one kind is never more than its page time.
 
 That the path goes on through every child that's chosen, that each row gets the rest of its stretch,
 that no call or run is dropped wrongly, and that a summary counts just the runs that are kept, are
@@ -225,8 +227,8 @@ only tested.
 
 **The report**
 - Every request is in exactly one shape, or with `--by page` in exactly one page.
-- Without `--slowest`, one waterfall is drawn for each request, from a tree of just its spans that
-  follows the given callers.
+- Without `--slowest`, one waterfall is drawn for each request. Its tree has just that request's
+  spans, and its adoptions follow `--caller`.
 - Each waterfall is drawn with the runs of its own tree.
 - The line on lost parents is made exactly when one of a summary's requests has a placeholder.
 - A page's figure for lost parents is never negative, or more than its mean page time.
