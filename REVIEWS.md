@@ -86,3 +86,76 @@ These follow README.md or NOTES.md, but each was tried and could mislead a user.
   disk, and the report piped back in.
 - 100,000 spans in six arrangements took at most 1.4 s, with or without `--caller`, and at most
   about 10 s with `--width 1000`. A million spans in small requests took 6 to 8 s and 0.9 GB.
+
+## 2027-01-06, at f0746b8
+This second review looked where the first didn't. The code is the same, so bugs 1 to 3 still stand.
+It found three smaller ones, each an answer that README.md or NOTES.md rules out.
+
+### Bug 4: a span is lost if a field that should be ignored repeats a key
+Run with no options on:
+```json
+{"trace":"t","id":"r","service":"web","name":"GET /","start":0,"end":100}
+{"trace":"t","id":"a","parent":"r","service":"db","name":"query","start":5,"end":95,"tags":{"peer":"a","peer":"b"}}
+```
+- **Right answer:** two spans, with 90% of the own time in `db: query`, and exit code 0. README.md
+  says that other fields are ignored. JSON's grammar allows a repeated key, and none of the span's
+  own fields is in doubt.
+- **It printed:** one span, with 100% in `web: GET /`. It warned `-:2: skipped: has a duplicate key
+  in an object`, without naming the key, and exited with 1.
+
+### Bug 5: calls for unquoted timestamps are a run or not, depending on the time of day
+Run with no options on:
+```json
+{"trace":"t","id":"r","service":"web","name":"GET /","start":0,"end":100}
+{"trace":"t","id":"a","parent":"r","service":"db","name":"slot 2027-01-06T10:00:00Z","start":0,"end":30}
+{"trace":"t","id":"b","parent":"r","service":"db","name":"slot 2027-01-06T10:20:00Z","start":30,"end":60}
+{"trace":"t","id":"c","parent":"r","service":"db","name":"slot 2027-01-06T10:40:00Z","start":60,"end":90}
+```
+- **Right answer:** no run, since NOTES.md says that calls for "two unquoted timestamps are never a
+  run". The owner may prefer a run, but then the same loop should be one whenever it starts.
+- **It printed:** a run of three `slot ?-06T10:?:00Z` that might save 60 ms. For 10:20, 10:40 and
+  11:00 it printed no run. For six slots from 10:00 it printed two kinds, with a run each.
+
+### Bug 6: in a very short request, a bar shows waiting in a cell that's mostly own time
+This one is only cosmetic. Run `--unit us` on:
+```json
+{"trace":"t","id":"r","name":"root","start":0,"end":56}
+{"trace":"t","id":"a","parent":"r","name":"a","start":0,"end":3}
+{"trace":"t","id":"b","parent":"r","name":"b","start":4,"end":56}
+```
+- **Right answer:** the root's third cell is `█`. It covers 2.8 to 4.2 µs, of which 29% is waiting,
+  and NOTES.md says that a cell shows waiting only if that took more than half.
+- **It printed:** `░` in all 40 cells. The row's numbers are right.
+
+### For the owner to decide
+README.md and NOTES.md allow these, but each was tried and could mislead a user.
+- **If the caller of the roots is never recorded, all pages become one.** A browser or a proxy may
+  give each request a parent id. `GET /cart` of 900 ms and `GET /health` of 2 ms are then the one
+  page `(lost parent)`, with a median of 451 ms.
+- **Such a root can be adopted, too.** `web: GET /cart` at 10–50 goes below an orphan `mail: send` at
+  5–500, and the shape is named after the mail.
+- **A statement passed as a string is hidden.** `EXEC sp_executesql N'SELECT a'`, and the same with
+  `N'DELETE b'` and `N'UPDATE c'`, are one kind and a run.
+- **A number after a percent escape isn't a value.** Calls for `user%3A41`, `user%3A42` and
+  `user%3A43` are no run. A UUID after `%7B` isn't recognized either.
+- **"More than one plausible parent" may mean that none would do.** With spans at 0–100 and 0–50,
+  it's the reason given for sibling orphans at 10–20 and 90–120. It suggests `--caller`, which can't
+  help, since nothing encloses the second.
+- **A conflict's warning may name only the line that was kept.** If line 3 replaces a shorter record
+  on line 1, it gives line 3 and "an earlier record". README.md says it tells "which lines".
+- **The parent `1.0` isn't the id `1`.** An export that writes parents as floats makes every child
+  an orphan.
+- **`--request r1 --request r3` reports on r3 alone,** with no warning.
+
+### What else was tried, and held
+- 150 random inputs gave the same report in all four units, and as timestamps in random zones mixed
+  with numbers, also before 1970. `--request` gave the same report as that request's lines alone.
+- 16,000 random roots' bars against exact fractions. No cell differed in requests of 50 to 100 ms.
+  Shorter ones had bug 6, or its opposite.
+- About 70 odd names, the rows around depth 41, and color on a terminal, with `NO_COLOR` and
+  `TERM=dumb`.
+- A named pipe, `/dev/stdin`, `-` twice, odd file names, and 5,000 files with at most 256 open.
+- One request of 100,000 spans among 100,000 small ones, and one page of 100,000 requests among
+  100,000 other pages, took at most 2.1 s. 100,000 spans with 2 KB of SQL each took 13 s.
+- A million spans, as one request or as a million, took 4 to 7 s. They needed 1.5 GB, where
+  README.md says about 1 GB.
