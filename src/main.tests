@@ -608,7 +608,7 @@ test "a page warns of lost parents, and a placeholder can be an entry" with scen
         0     80   20       60    20  |███░░░░░░░░░░░░░░███|       web: POST /pay #a
        10     60   60        0    60  |   ███████████████  |       └─ bank: charge #b  [adopted: its parent #x was lost]
 
-    === Page 2: (lost parent)
+    === Page 2: auth: check (below a lost parent)
     1 request, of 50 ms
     Lost parents cover 50 ms per request, which their callers may show as path time.
     Critical path, mean of all and of the slowest 1:
@@ -637,7 +637,16 @@ test "pages go by page time and then by kind, and --slowest applies to each" wit
     7 spans in 6 requests of 5 pages
     Times are in ms. █ is own time, ░ is waiting for children, and · is a lost parent.
 
-    === Page 1: (lost parent)
+    === Page 1: api: z
+    1 request, of 30 ms
+    Critical path, mean of all and of the slowest 1:
+      30 ms  100%  30 ms  100%  api: z
+
+    Request r4: 30 ms, 1 span
+    start  total  own  waiting  path  timeline      run  operation
+        0     30   30        0    30  |██████████|       api: z #a
+
+    === Page 2: db: q (below a lost parent)
     1 request, of 30 ms
     Lost parents cover 30 ms per request, which their callers may show as path time.
     Critical path, mean of all and of the slowest 1:
@@ -647,15 +656,6 @@ test "pages go by page time and then by kind, and --slowest applies to each" wit
     start  total  own  waiting  path  timeline      run  operation
         0     30    ?        ?     0  |··········|       (lost parent #x)  [no plausible parent encloses all of its children]
         0     30   30        0    30  |██████████|       └─ db: q #a
-
-    === Page 2: api: z
-    1 request, of 30 ms
-    Critical path, mean of all and of the slowest 1:
-      30 ms  100%  30 ms  100%  api: z
-
-    Request r4: 30 ms, 1 span
-    start  total  own  waiting  path  timeline      run  operation
-        0     30   30        0    30  |██████████|       api: z #a
 
     === Page 3: web: a
     1 request, of 30 ms
@@ -1019,4 +1019,66 @@ test "--caller is split at its first =, and works with the other options" with s
     result = run_command("--caller db=x=y {options} -", input)
     expect (result.exit_code, result.stdout.count("#c  [adopted")) == (0, 1)
   })
+}
+
+test "pages stay apart when the caller of their roots isn't recorded" with scenarios {
+  cart = in_request("1", [web("a", "p1", 0, 900, "GET /cart"), db("b", "a", 100, 800, "query 7")])
+  health = in_request("2", [web("a", "p2", 0, 2, "GET /health")])
+
+  expect_report("--by page --slowest 0", cart + health, """
+    3 spans in 2 requests of 2 pages
+    Times are in ms. █ is own time, ░ is waiting for children, and · is a lost parent.
+
+    === Page 1: web: GET /cart (below a lost parent)
+    1 request, of 900 ms
+    Lost parents cover 900 ms per request, which their callers may show as path time.
+    Critical path, mean of all and of the slowest 1:
+      700 ms  78%  700 ms  78%  db: query ?
+      200 ms  22%  200 ms  22%  web: GET /cart
+    (1 waterfall not shown)
+
+    === Page 2: web: GET /health (below a lost parent)
+    1 request, of 2 ms
+    Lost parents cover 2 ms per request, which their callers may show as path time.
+    Critical path, mean of all and of the slowest 1:
+      2 ms  100%  2 ms  100%  web: GET /health
+    (1 waterfall not shown)
+
+    """)
+}
+
+test "a page below a lost parent is apart from a recorded one, and after it in a tie"
+    with scenarios {
+  r1 = in_request("1", [web("a", "p1", 0, 60, "GET /cart/7")])
+  r2 = in_request("2", [db("b", "p2", 20, 40), web("a", "p2", 0, 10, "GET /cart/8")])
+  r3 = in_request("3", [web("a", "", 0, 100, "GET /cart/9")])
+  r4 = in_request("4", [call("api", "a", "p4", 0, 100, "GET /stock")])
+
+  expect_report("--by page --slowest 0", r1 + r2 + r3 + r4, """
+    5 spans in 4 requests of 3 pages
+    Times are in ms. █ is own time, ░ is waiting for children, and · is a lost parent.
+
+    === Page 1: api: GET /stock (below a lost parent)
+    1 request, of 100 ms
+    Lost parents cover 100 ms per request, which their callers may show as path time.
+    Critical path, mean of all and of the slowest 1:
+      100 ms  100%  100 ms  100%  api: GET /stock
+    (1 waterfall not shown)
+
+    === Page 2: web: GET /cart/?
+    1 request, of 100 ms
+    Critical path, mean of all and of the slowest 1:
+      100 ms  100%  100 ms  100%  web: GET /cart/?
+    (1 waterfall not shown)
+
+    === Page 3: web: GET /cart/? (below a lost parent)
+    2 requests, median 50 ms, slowest 60 ms
+    Lost parents cover 50 ms per request, which their callers may show as path time.
+    Critical path, mean of all and of the slowest 1:
+      35 ms  70%  60 ms  100%  web: GET /cart/?
+      10 ms  20%   0 ms    0%  db: query
+       5 ms  10%   0 ms    0%  (lost parent)
+    (2 waterfalls not shown)
+
+    """)
 }
