@@ -15,6 +15,13 @@ pub fn page_of(tree: Tree) -> Kind { row_kind(tree, tree.entry()) }
 pub fn group_by_page(take trees: List<Tree>) -> List<Group> {
   claim is_partition(result, old trees)
 
+  // Requests whose first recorded rows are of different kinds never share a page.
+  claim every group in result {
+    every tree in group.trees {
+      Kind.of(tree.first_span()) == Kind.of(group.trees[0].first_span())
+    }
+  }
+
   trees.sort_by(tree => (-tree.page_time(), tree.trace()))
   pages = trees.map(tree => page_of(tree))
   var groups = group_by_keys(trees, pages)

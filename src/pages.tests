@@ -38,12 +38,18 @@ test "the pages and their order are those that a slow model finds" (
   drawn: List<(Sketch, List<Sketch>)>,
 ) {
   requests = drawn.map(((first, others)) => distinct_spans([first] + others))
-  var pages = Map<(Text, Text), List<(Int, Text)>>()
+  var pages = Map<(Text, Text, Bool), List<(Int, Text)>>()
   for at, spans in requests {
     tree = Tree(spans)
     (page, time) = match tree.node(tree.forest.order[0]) {
-      :recorded(span) => ((span.service, span.name), span.time)
-      :lost(placeholder) => (("", "(lost parent)"), placeholder.time)
+      :recorded(span) => ((span.service, span.name, false), span.time)
+      :lost(placeholder) => {
+        child = spans
+            .filter(span => span.parent == placeholder.id)
+            .min_by(span => (span.time.start, -span.time.length(), span.id[..]))
+          else panic("a placeholder has a child")
+        ((child.service, child.name, true), placeholder.time)
+      }
     }
 
     pages.get_or_insert(page, []).push((time.start - time.end, "{at}"))

@@ -22,9 +22,7 @@ pub fn summary(number: Int, trees: [Tree], runs: [List<Run>]) -> Text {
 
 // A shape is named after the first span of its slowest request.
 fn title(tree: Tree) -> Text {
-  first = tree.forest.order.first_where(node => node < tree.lineage.spans.size)
-    else panic("a request has a span")
-  printf.replace_control_chars(Kind.of(tree.lineage.spans[first]).label())
+  printf.replace_control_chars(Kind.of(tree.first_span()).label())
 }
 
 // There's a length for each request, longest first.

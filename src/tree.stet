@@ -256,6 +256,13 @@ pub fn Tree.trace(self) -> Str { @lineage.spans[0].trace }
 // The entry is the first row of the request's waterfall.
 pub fn Tree.entry(self) -> Size { @forest.order[0] }
 
+// Returns the first row of the waterfall that isn't a placeholder.
+pub fn Tree.first_span(self) -> read Span {
+  node =
+    @forest.order.first_where(node => node < @lineage.spans.size) else panic("a request has a span")
+  @lineage.spans[node]
+}
+
 pub fn Tree.page_time(self) -> Int { @time(@entry()).length() }
 
 // A request lasts from its first start to its last end, even if that's after its root has ended.
