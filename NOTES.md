@@ -20,7 +20,8 @@
 9. A summary mentions lost parents exactly when its requests have a placeholder.
 10. A request with 100,000 runs or placeholders, overlapping in any way, takes only seconds.
 11. A request's path times are never negative, and add up exactly to its page time.
-12. Every request is in exactly one page.
+12. Every request is in exactly one page, and requests whose first recorded rows are of different
+    kinds never share a page.
 13. A request of 100,000 spans, however deep or wide, takes only seconds in either report, with or
     without `--caller`.
 14. With `--caller SERVICE=CALLER`, an orphan of SERVICE is never adopted by a span of any service
@@ -76,10 +77,11 @@
 - "Batching might save" lists every kind of call that has a run, the largest saving first. In both
   lists, ties go by the service and then the name.
 - Pages are listed by their total page time, largest first, and their requests by page time, longest
-  first, and then by trace. Ties between pages or kinds go by the service and then the name.
+  first, and then by trace. Ties between pages or kinds go by the service and then the name, and
+  then a page with a recorded entry comes before one that's below a lost parent.
 - A waterfall's title gives the request's whole length, even where its page time is shorter.
-- In a page, every placeholder has the kind `(lost parent)`, with no service. A recorded span with
-  that name and no service is of the same kind.
+- On a page's critical path, every placeholder has the kind `(lost parent)`, with no service. A
+  recorded span with that name and no service is of the same kind there.
 - Children are compared by their cut ends, so of those that outlive a row's stretch, the path takes
   the one listed first. A child with no length is off the path, and doesn't count in a page's run.
 - A page's means are rounded down to a microsecond, but its order and percentages use exact totals.

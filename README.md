@@ -144,6 +144,11 @@ Critical path, mean of all and of the slowest 1:
 
 - **A request's entry** is its waterfall's first row. Its page is the entry's kind of call, and its
   page time is the entry's total. A summary's second line gives page times.
+- **If the entry is a placeholder,** as when a browser or a proxy gives each request a parent id and
+  records no span, the page goes by the kind of its first listed child. The title is then as in
+  `web: GET /cart (below a lost parent)`, and the page is separate from `web: GET /cart`. The records
+  can't say what was lost, so if it was the real root, the page is named after its first recorded
+  call, which other pages may start with too.
 - **The critical path** starts with the entry, over its whole time. A row's children are cut to its
   stretch of time, and those left with no length are ignored. From the stretch's end, the path takes
   the child that ends last but not after that point (of equals, the one listed first), moves to its
@@ -171,8 +176,9 @@ In either report, a million spans take about 5 seconds and 1 GB of memory.
 ## What's proved, and what's tested
 The rules listed below are proved, though the proofs don't rule out a crash. The rules rest on these
 jobs that are only tested: parsing a line, reading the options (such as `--caller`), deciding which
-names are one kind of call, and printing the report. Choosing a request's entry is only tested too,
-so a rule about the entry or the page time holds for whichever top-level row was chosen.
+names are one kind of call, and printing the report. Choosing a request's entry and its first
+recorded row is only tested too, so a rule about those or the page time holds for whichever row was
+chosen.
 
 **Reading**
 - One span is kept for each trace and id, and reading one span never loses another.
@@ -227,14 +233,16 @@ only tested.
 
 **The report**
 - Every request is in exactly one shape, or with `--by page` in exactly one page.
+- Requests whose first recorded rows are of different kinds never share a page.
 - Without `--slowest`, one waterfall is drawn for each request. Its tree has just that request's
   spans, and its adoptions follow `--caller`.
 - Each waterfall is drawn with the runs of its own tree.
 - The line on lost parents is made exactly when one of a summary's requests has a placeholder.
 - A page's figure for lost parents is never negative, or more than its mean page time.
 
-That a group's requests have one shape or page, the order of groups and requests, a summary's totals
-and means over its requests and kinds, and all the text that's printed are only tested.
+That a group's requests have one shape, that those of one shape or page are in one group, and that a
+page below a lost parent is separate are only tested. So are the order of groups and requests, a
+summary's totals and means over its requests and kinds, and all the text that's printed.
 
 **The tests** compare parents, own times, runs, shapes, pages, critical paths and a summary's own
 times, path times, savings and line on lost parents with slow models, on generated spans. They read

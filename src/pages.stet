@@ -1,4 +1,4 @@
-// Groups requests by their page, which is the kind of call that their entry is.
+// Groups requests by their page, which goes by the kind of call that they start with.
 import ./groups { Group, group_by_keys, is_partition }
 import ./kind { Kind }
 import ./tree { Tree }
@@ -8,10 +8,25 @@ pub fn row_kind(tree: Tree, node: Size) -> Kind {
   tree.kind(node) else Kind { service: "", pattern: "(lost parent)" }
 }
 
-pub fn page_of(tree: Tree) -> Kind { row_kind(tree, tree.entry()) }
+// If a request's entry is a placeholder, its page has the kind of that one's first child. The real
+// root may have been lost, so that isn't the page of an entry of the same kind.
+pub data Page { kind: Kind, is_below_lost_parent: Bool }
 
-// The page with the most page time in all comes first. Kinds break ties between pages, and traces
-// break those between requests.
+pub Page is Ordered
+
+pub fn page_of(tree: Tree) -> Page {
+  Page {
+    kind: Kind.of(tree.first_span()),
+    is_below_lost_parent: tree.node(tree.entry()) is :lost(_),
+  }
+}
+
+pub fn Page.label(self) -> Text {
+  if @is_below_lost_parent { "{@kind.label()} (below a lost parent)" } else { @kind.label() }
+}
+
+// The page with the most page time in all comes first. Ties between pages go by their kinds, and
+// then a recorded entry's comes first. Traces break those between requests.
 pub fn group_by_page(take trees: List<Tree>) -> List<Group> {
   claim is_partition(result, old trees)
 

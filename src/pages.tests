@@ -17,10 +17,20 @@ test "only the entry's kind decides a page" {
     == ["0 1", "2", "3"]
 }
 
-test "all requests that start with a placeholder have one page" {
-  lost: List<List<Span>> = [[sample("a", "x", 0, 9, "get")], [sample("a", "y", 0, 9, "put")]]
-  expect pages_of(lost + [visit("get", 9)]) == ["0 1", "2"]
-  expect page_of(Tree(lost[0])).label() == "(lost parent)"
+test "a request that starts with a placeholder goes by its first child, on a page of its own" {
+  lost: List<List<Span>> = [
+    [sample("a", "x", 0, 9, "get 1")],
+    [sample("a", "y", 0, 9, "put")],
+    [sample("a", "y", 2, 9, "put"), sample("b", "y", 0, 1, "get 2")],
+  ]
+
+  expect pages_of(lost + [visit("get 3", 9)]) == ["0 2", "3", "1"]
+  expect page_of(Tree(lost[0])).label() == "get ? (below a lost parent)"
+}
+
+test "a recorded entry's name can't put it on a page that's below a lost parent" {
+  name = each("(lost parent)", "get (below a lost parent)")
+  expect pages_of([[sample("a", "x", 0, 9, "get")], visit(name)]) == ["1", "0"]
 }
 
 test "pages and their requests go by page time, and not by how long a request lasts" {
