@@ -1082,3 +1082,48 @@ test "a page below a lost parent is apart from a recorded one, and after it in a
 
     """)
 }
+
+test "a list and its items are two pages, even with a query string" with scenarios {
+  list = in_request("1", [web("a", "", 0, 900, "GET /products/?lang=en")])
+  item = in_request("2", [web("a", "", 0, 20, "GET /products/42?lang=en")])
+  with_run = in_request("3", [
+    web("r", "", 0, 100, "GET /products/7?lang=en"),
+    db("c0", "r", 0, 30, "SELECT a IN (?, ?)"),
+    db("c1", "r", 30, 60, "SELECT a IN (?1, ?2)"),
+    db("c2", "r", 60, 90, "SELECT a IN (1, 2, 3)"),
+  ])
+
+  expect_report("--by page --slowest 0", list + item + with_run, """
+    6 spans in 3 requests of 2 pages
+    Times are in ms. █ is own time, ░ is waiting for children, and · is a lost parent.
+
+    === Page 1: web: GET /products/?lang=en
+    1 request, of 900 ms
+    Critical path, mean of all and of the slowest 1:
+      900 ms  100%  900 ms  100%  web: GET /products/?lang=en
+    (1 waterfall not shown)
+
+    === Page 2: web: GET /products/??lang=en
+    2 requests, median 60 ms, slowest 100 ms
+    Critical path, mean of all and of the slowest 1:
+      45 ms  75%  90 ms  90%  db: SELECT a IN (?)
+      15 ms  25%  10 ms  10%  web: GET /products/??lang=en
+    Batching on the path might save:
+      30 ms  60 ms  up to 3 in a row  in 1 request  db: SELECT a IN (?)
+    (2 waterfalls not shown)
+
+    """)
+}
+
+test "a list and its items with a query string are apart in shapes and runs too" with scenarios {
+  names: List<Text> = ["GET /p/1?lang=en", "GET /p/?lang=en", "GET /p/2?lang=en"]
+  requests = List.filled_by(3, at => Span { ..web("a", "", 0, 9, names[at]), trace: "{at}" })
+  calls = List.filled_by(3, at => web("{at}", "a", at, at + 1, names[at]))
+  with_tool(() => {
+    expect run_command("", input: requests.map(span => line_of(span)).join("")).stdout
+      .starts_with("3 spans in 3 requests of 2 shapes")
+
+    input = (calls + [web("a", "", 0, 9)]).map(span => line_of(span)).join("")
+    expect run_command("--min-run 2", input).stdout.contains("»1: 2 calls in a row")
+  })
+}
