@@ -10,7 +10,7 @@ test "numbers, ids and quoted strings are values" {
 test "a hex id has at least eight digits" { expect pattern_of("5f3a9c0 5f3a9c01") == "5f3a9c0 ?" }
 
 test "a list of values is one value" {
-  list = each("1", "1, 2, 3", "'a','b'", "$1, $2", "?, ?")
+  list = each("1", "1, 2, 3", "'a','b'", "$1, $2", "?, ?", "?,?", "?1, ?2", "1, ?")
   expect pattern_of("WHERE id IN ({list})") == "WHERE id IN (?)"
 }
 
@@ -110,4 +110,30 @@ test "names that differ only in their numbers have one pattern" (
   comma = each(",", ", ", " , ", ",\n\t")
   numbers = ([first] + others).map(number => number.written()).join(comma)
   expect pattern_of("{before}{numbers}{after}") == "{before}?{after}"
+}
+
+// A piece of a URL, and how a pattern shows it.
+table Part  | written: Str                           | shown: Str {
+  nothing   | ""                                     | ""
+  word      | "products"                             | "products"
+  number    | "42"                                   | "?"
+  fraction  | "-1.5"                                 | "?"
+  hex_id    | "5f3a9c01"                             | "?"
+  long_id   | "123e4567-e89b-12d3-a456-426614174000" | "?"
+  quoted    | "'a'"                                  | "?"
+  list      | "1,2"                                  | "?"
+  parameter | "?"                                    | "?"
+  numbered  | "?1"                                   | "?"
+}
+
+test "each value of a URL shows in its pattern, and so does the ? of its query string" (
+  path: List<Part>,
+  query: List<Part>,
+) {
+  written = path.map(part => "/{part.written}").join("")
+  shown = path.map(part => "/{part.shown}").join("")
+  written_query = query.map(part => "key={part.written}").join("&")
+  shown_query = query.map(part => "key={part.shown}").join("&")
+  expect pattern_of("GET {written}") == "GET {shown}"
+  expect pattern_of("GET {written}?{written_query}") == "GET {shown}?{shown_query}"
 }
