@@ -63,6 +63,9 @@
 - A number may have a sign, a fraction or an exponent, or start with `0x`. Any other hex id has at
   least 8 digits. Values with only a comma, a point or a sign between them count as one, as in
   `IN (1, 2, 3)`, `10.0.0.1` and `2027-01-06`.
+- A `?` that's written in a name is a value too. It never joins a value directly before it, even
+  another `?`, so `??` stays as it is. It does join one directly after it, as in `?1`, and one
+  across a comma, a point or a sign, as in `?, ?` and `42-?`.
 - A quoted string may have the prefix `N`, `E`, `X` or `B`, in either case. A quote after any other
   word opens no string, and one that looks like a start, as in `= 'x`, closes none. A backslash
   escapes a quote only before a letter or a digit, so `'O\'Neil'` and `'C:\'` are both strings.

@@ -90,6 +90,8 @@ a file that can't be read, or a `--request` that isn't there.
   from no span, and a caller that only waited may be listed under "Most own time".
 - **Similar calls** have the same service, and names that differ only in numbers, UUIDs, hex ids or
   'quoted strings'. Those are shown as `?`. Digits inside a word, as in `ec2`, are part of the name.
+  A `?` in the name never joins a value directly before it, so `/products/42?lang=en` is shown as
+  `/products/??lang=en`, and differs from `/products/?lang=en`.
   A stray quote can pair with the start of a later string such as `'%x'`, and hide the text between
   them, so calls that differ only there count as similar.
 - **A run** (`»1`, and yellow on a terminal) is similar calls with one parent, made one after

@@ -30,7 +30,9 @@ fn pattern_of(name: Str) -> Text {
   var pattern = "", at = 0
   while at < name.size {
     if (string_size(name[..at], name[at..]) else value_size(name[at..])) is some(size) {
-      add_value(edit pattern)
+      // A "?" doesn't join a value directly before it, or /items/42?a would look like /items/?a.
+      is_apart = name[at] == '?' and pattern.ends_with("?")
+      if is_apart { pattern.push('?') } else { add_value(edit pattern) }
       at += size
     } else {
       (symbol, size) = name.bytes.decode_char(at) else panic("a name is read by whole characters")
