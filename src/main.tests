@@ -1127,3 +1127,67 @@ test "a list and its items with a query string are apart in shapes and runs too"
     expect run_command("--min-run 2", input).stdout.contains("»1: 2 calls in a row")
   })
 }
+
+test "of two placeholders that start together, the longer gives the page time" with scenarios {
+  spans = [
+    call("auth", "a", "x", 0, 10, "check"),
+    call("cart", "b", "x", 30, 500, "load"),
+    db("c", "y", 0, 20),
+  ]
+
+  expect_report("--by page --width 10", spans, """
+    3 spans in 1 request of 1 page
+    Times are in ms. █ is own time, ░ is waiting for children, and · is a lost parent.
+
+    === Page 1: auth: check (below a lost parent)
+    1 request, of 500 ms
+    Lost parents cover 500 ms per request, which their callers may show as path time.
+    Critical path, mean of all and of the slowest 1:
+      470 ms  94%  470 ms  94%  cart: load
+       20 ms   4%   20 ms   4%  (lost parent)
+       10 ms   2%   10 ms   2%  auth: check
+
+    Request t: 500 ms, 3 spans
+    start  total  own  waiting  path  timeline      run  operation
+        0    500    ?        ?    20  |··········|       (lost parent #x)  [no plausible parent encloses all of its children]
+        0     10   10        0    10  |█         |       ├─ auth: check #a
+       30    470  470        0   470  | █████████|       └─ cart: load #b
+        0     20    ?        ?        |·         |       (lost parent #y)  [no plausible parent encloses all of its children]
+        0     20   20        0        |█         |       └─ db: query #c
+
+    """)
+}
+
+test "placeholders with the same times follow the roots, by their ids as text" with scenarios {
+  spans = [
+    web("r", "", 0, 5),
+    db("a", "9", 10, 40, "read"),
+    db("b", "9", 100, 200, "write"),
+    call("cache", "c", "10", 10, 20, "get"),
+    call("cache", "d", "10", 180, 200, "put"),
+  ]
+
+  expect_report("--width 10", spans, """
+    5 spans in 1 request of 1 shape
+    Times are in ms. █ is own time, ░ is waiting for children, and · is a lost parent.
+
+    === Shape 1: web: GET /
+    1 request, of 200 ms
+    Lost parents cover 190 ms, which their callers may show as own time.
+    Most own time:
+      100 ms  61%  db: write
+       30 ms  18%  db: read
+       20 ms  12%  cache: put
+
+    Request t: 200 ms, 5 spans
+    start  total  own  waiting  timeline      run  operation
+        0      5    5        0  |█         |       web: GET / #r
+       10    190    ?        ?  | ·········|       (lost parent #10)  [no plausible parent encloses all of its children]
+       10     10   10        0  |█         |       ├─ cache: get #c
+      180     20   20        0  |         █|       └─ cache: put #d
+       10    190    ?        ?  | ·········|       (lost parent #9)  [no plausible parent encloses all of its children]
+       10     30   30        0  | █        |       ├─ db: read #a
+      100    100  100        0  |     █████|       └─ db: write #b
+
+    """)
+}
