@@ -17,6 +17,12 @@ pub type Forest {
   claim every node in @order { node < @places.size }
   // It starts with a top.
   claim if @order.first() is some(first) { @places[first].parent is none }
+  // The tops come in order of their numbers.
+  claim every later, node in @order {
+    every earlier in @order[..later] {
+      if @places[earlier].parent is none and @places[node].parent is none { earlier < node }
+    }
+  }
 
 pub spec fn is_well_placed(places: [Place], node: Int) -> Bool {
   place = places.get(node) else return false
@@ -101,6 +107,24 @@ pub fn Forest.new(parents: [Size?]) -> Forest {
     invariant every each in stack { each < kept.size }
     invariant every each in 0..kept.size { order.count_of(each) == Int(is_placed[each]) }
 
+    // The tops are placed in order, and the lowest that's waiting is next.
+    invariant every later, each in order {
+      every earlier in order[..later] {
+        if kept[earlier] is none and kept[each] is none { earlier < each }
+      }
+    }
+
+    invariant every higher, each in stack {
+      if kept[each] is none {
+        (every lower in stack[..higher] {
+          if kept[lower] is none { each < lower }
+        })
+          and every done in order {
+            if kept[done] is none { done < each }
+          }
+      }
+    }
+
     // A node is placed or waiting, just once, from when its parent is placed.
     invariant every each, parent in kept {
       Int(is_placed[each]) + stack.count_of(each)
@@ -131,6 +155,10 @@ pub fn Forest.new(parents: [Size?]) -> Forest {
 
 fn tops_of(parents: [Size?]) -> List<Size> {
   claim every node in result { node < parents.size }
+  claim every later, node in result {
+    every earlier in result[..later] { earlier < node }
+  }
+
   claim every node, parent in parents { result.count_of(node) == Int(parent is none) }
 
   var tops = List<Size>()

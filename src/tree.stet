@@ -29,6 +29,18 @@ pub type Tree {
   }
   claim every placeholder in @placeholders { is_needed(@lineage, placeholder) }
   claim @placeholders.all_distinct(placeholder => placeholder.id)
+  claim are_in_order(@placeholders)
+
+// They go by their own starts. Those that tie are longest first, and then by their ids.
+pub spec fn are_in_order(placeholders: [Placeholder]) -> Bool {
+  every later, b in placeholders {
+    every a in placeholders[..later] {
+      a.time.start <= b.time.start
+        and if a.time.start == b.time.start { a.time.length() >= b.time.length() }
+        and if a.time == b.time { a.id <= b.id }
+    }
+  }
+}
 
 // An orphan goes below the span that adopts it, or if none does, below its parent's placeholder.
 // Any other span stays where the records put it.

@@ -179,3 +179,38 @@ test "with callers too, every span gets the parent that the model gives it" (
     }
   }
 }
+
+// As text, 10 comes before 9. The times are few, so that placeholders often start or end together.
+table Named | id: Str {
+  nothing   | ""
+  nine      | "9"
+  ten       | "10"
+  letter    | "x"
+}
+
+type Instant = Int where 0 <= it <= 3
+
+// Orders a row that covers these spans by its start, then the longer first, and then by its id.
+fn row_rank(covered: [Span], id: Str) -> (Int, Int, Text) {
+  times = covered.flat_map(span => [span.time.start, span.time.end]).sorted()
+  (times[0], times[0] - times[times.size - 1], id)
+}
+
+test "the top rows are the roots and then the placeholders, each by start, length and id" (
+  drawn: [(Named, Instant, Instant); 6],
+) {
+  spans = List.filled_by(drawn.size, at => {
+    (parent, from, to) = drawn[at]
+    sample(Letter.all[at].name, parent.id, min(from, to), max(from, to))
+  })
+
+  parents = model_parents(spans)
+  roots = spans.filter(span => span.parent is none)
+  placeholders = Set.of(parents.values().filter(id => id.starts_with("?"))).keys()
+  expected = roots.sorted_by(root => row_rank([root], root.id)).map(root => root.id)
+    + placeholders.sorted_by(id => row_rank(spans.filter(span => parents.get(span.id) == id), id))
+
+  tree = Tree(spans)
+  listed = tree.forest.order.filter(node => tree.forest.places[node].parent is none)
+  expect listed.map(node => name_of(tree, node)) == expected
+}
