@@ -27,6 +27,8 @@
 14. With `--caller SERVICE=CALLER`, an orphan of SERVICE is never adopted by a span of any service
     but CALLER.
 15. A page's figure for lost parents is never more than its mean page time.
+16. Of a request's placeholders, none is listed before one that starts earlier, or that starts with
+    it and is longer.
 
 ## Other rules
 - The input is JSON Lines.
@@ -53,6 +55,8 @@
 - An adopted orphan counts as its new parent's child: for waiting, for runs and for the shape.
 - A placeholder is at the top level, after the roots, and covers just its children's times. Its own
   time is unknown, and its time isn't subtracted from any span's.
+- Placeholders with the same times go by the lost parent's id, compared as text, so `10` is before
+  `9`.
 - A child that runs outside its parent is marked, and only the part inside counts as waiting.
 - Siblings are listed by their starts, the longer first. Below 41 levels, rows give their depth as a
   number instead of being indented further.

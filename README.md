@@ -84,7 +84,8 @@ a file that can't be read, or a `--request` that isn't there.
 - **An orphan** names a parent that was lost. Any other span of the request is a plausible parent,
   unless it's below that same lost parent, or `--caller` rules it out. The orphans of one lost parent
   are adopted together, and only if each is enclosed by exactly one plausible parent, and it's the
-  same one. Otherwise they go below a placeholder, which says why.
+  same one. Otherwise they go below a placeholder, which says why. Placeholders follow the roots, by
+  their own starts, then the longer first, and then by the lost parent's id as text.
 - **Lost parents cover** the time when at least one of a request's placeholders is running, added up
   over the shape's requests. The records can't say who was waiting then, so that time is subtracted
   from no span, and a caller that only waited may be listed under "Most own time".
@@ -204,12 +205,14 @@ That every line of every file is read, and that a warning reaches standard error
   CALLER.
 - There's a placeholder only for a lost parent whose orphans weren't adopted, and only one. It
   covers just their times, and the reason that it gives is true.
+- A tree lists its placeholders after its other top-level rows, by their own starts, then the longer
+  first, and then by the lost parent's id.
 - Own time is exactly the number of microseconds in a span when none of its children was running,
   so it's never negative.
 - The time that a request's lost parents cover is exactly the number of microseconds when at least
   one of its placeholders is running. For a page, it's exactly those that are within the entry.
 
-The order of a tree's rows is only tested, and so is which ids count as just zeros.
+The order of the rows below the top level is only tested, and so is which ids count as just zeros.
 
 **Runs**
 - A run has at least `--min-run` calls. They're children of one parent, and are of one kind. Each

@@ -1,4 +1,5 @@
 // Decides whether the orphans of a lost parent can be given another one.
+import ./interval { Interval, hull, is_hull }
 import ./lineage { Lineage }
 import ./loops { is_on_a_loop, on_loops }
 import ./shortlist { are_shortlists, is_of, qualifies, shortlists, started_by }
@@ -11,8 +12,9 @@ pub table Refusal | reason: Str {
 
 pub type Verdict = adopted(parent: Size) | refused(Refusal)
 
-// The orphans of one lost parent. They're known to be siblings, so they get one verdict.
-pub data Family { lost_id: Text, orphans: List<Size>, verdict: Verdict }
+// The orphans of one lost parent. They're known to be siblings, so they get one verdict. `time` is
+// the stretch that they cover.
+pub data Family { lost_id: Text, orphans: List<Size>, time: Interval, verdict: Verdict }
 
 // Any span of the request is a plausible parent, unless it's below the orphan's own lost parent.
 // That rules out the orphan, its siblings and their descendants. If the orphan's service has a
@@ -112,12 +114,16 @@ spec fn Verdict.parent(self) -> Size? {
 pub fn judge_families(lineage: Lineage) -> List<Family> {
   claim lists_families(result, lineage)
   claim every family in result { is_justified(lineage, family) }
+  claim every family in result {
+    is_hull(family.time, family.orphans.map(orphan => lineage.spans[orphan].time))
+  }
 
   // Most requests have no orphans, and so need no shortlists.
   lists: List<List<Size>> = if lineage.orphans.is_empty() { [] } else { shortlists(lineage) }
   families = lineage.orphans.map((lost_id, orphans) => Family {
     lost_id,
     orphans,
+    time: hull(orphans.map(orphan => lineage.spans[orphan].time)),
     verdict: judge(lineage, lists, orphans),
   })
 

@@ -96,7 +96,8 @@ pub fn Tree.new(take spans: List<Span>, callers: Callers = Frozen.of(Map())) -> 
   lineage = Lineage(spans, callers)
   var parents = lineage.forest.parents()
   var placeholders = List<Placeholder>()
-  families = judge_families(lineage)
+  var families = judge_families(lineage)
+  families.sort_by(family => (family.time.start, -family.time.end, family.lost_id[..]))
   for at, family in families {
     invariant parents.size == lineage.spans.size + placeholders.size
     invariant every node, parent in parents {
@@ -104,11 +105,13 @@ pub fn Tree.new(take spans: List<Span>, callers: Callers = Frozen.of(Map())) -> 
     }
 
     invariant every placeholder in placeholders {
-      is_needed(lineage, placeholder)
-        and any done in families[..at] { done.lost_id == placeholder.id }
+      is_needed(lineage, placeholder) and any done in families[..at] {
+        done.lost_id == placeholder.id and done.time == placeholder.time
+      }
     }
 
     invariant placeholders.all_distinct(placeholder => placeholder.id)
+    invariant are_in_order(placeholders)
     invariant every node, span in lineage.spans {
       parents[node] == lineage.forest.places[node].parent
         or (span.parent is some(id) and lineage.orphans.has(id))
@@ -125,8 +128,7 @@ pub fn Tree.new(take spans: List<Span>, callers: Callers = Frozen.of(Map())) -> 
     new_parent: Size = match family.verdict {
       :adopted(parent) => parent
       :refused(refusal) => {
-        time = hull(family.orphans.map(orphan => lineage.spans[orphan].time))
-        placeholders.push(Placeholder { id: family.lost_id, time, refusal })
+        placeholders.push(Placeholder { id: family.lost_id, time: family.time, refusal })
         parents.push(none)
         parents.size - 1
       }
