@@ -1,4 +1,5 @@
 // These tests run the real main on a simulated machine.
+import json
 import server/scenarios { CommandResult, run_command, start_command, write_file }
 import ./interval { Interval }
 import ./samples { Sketch, in_request, sample }
@@ -126,7 +127,7 @@ type Lines = List<(Line, Bool)> where it.size <= 16
 fn line_of(span: Span) -> Text {
   "\{\"trace\":\"{span.trace}\","
     + "\"id\":\"{span.id}\",\"parent\":\"{span.parent else ""}\","
-    + "\"service\":\"{span.service}\",\"name\":\"{span.name}\","
+    + "\"service\":\"{span.service}\",\"name\":{json.quote(span.name)},"
     + "\"start\":{span.time.start},\"end\":{span.time.end}"
     + `}`
     + "\n"
@@ -1188,6 +1189,45 @@ test "placeholders with the same times follow the roots, by their ids as text" w
        10    190    ?        ?  | ·········|       (lost parent #9)  [no plausible parent encloses all of its children]
        10     30   30        0  | █        |       ├─ db: read #a
       100    100  100        0  |     █████|       └─ db: write #b
+
+    """)
+}
+
+test "an accented letter after a quote neither loses a run nor invents one" with scenarios {
+  tags = in_request("1", [
+    web("r", "", 0, 100, "GET /tags"),
+    db("c0", "r", 0, 30, "SELECT tag = 'hiver'"),
+    db("c1", "r", 30, 60, `SELECT tag = 'l\'été'`),
+    db("c2", "r", 60, 90, "SELECT tag = 'automne'"),
+  ])
+
+  city = in_request("2", [
+    web("r", "", 0, 95, "GET /city"),
+    db("c0", "r", 0, 30, "/* '90s */ SELECT a WHERE city = 'Évry'"),
+    db("c1", "r", 30, 60, "/* '90s */ DELETE b WHERE city = 'Évry'"),
+    db("c2", "r", 60, 90, "/* '90s */ UPDATE c WHERE city = 'Évry'"),
+  ])
+
+  expect_report("--slowest 0", tags + city, """
+    8 spans in 2 requests of 2 shapes
+    Times are in ms. █ is own time, ░ is waiting for children, and · is a lost parent.
+
+    === Shape 1: web: GET /tags
+    1 request, of 100 ms
+    Most own time:
+      90 ms  90%  db: SELECT tag = ?
+      10 ms  10%  web: GET /tags
+    Batching might save:
+      60 ms  up to 3 in a row  in 1 request  db: SELECT tag = ?
+    (1 waterfall not shown)
+
+    === Shape 2: web: GET /city
+    1 request, of 95 ms
+    Most own time:
+      30 ms  32%  db: /* '90s */ DELETE b WHERE city = ?
+      30 ms  32%  db: /* '90s */ SELECT a WHERE city = ?
+      30 ms  32%  db: /* '90s */ UPDATE c WHERE city = ?
+    (1 waterfall not shown)
 
     """)
 }
