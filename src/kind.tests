@@ -137,3 +137,25 @@ test "each value of a URL shows in its pattern, and so does the ? of its query s
   expect pattern_of("GET {written}") == "GET {shown}"
   expect pattern_of("GET {written}?{written_query}") == "GET {shown}?{shown_query}"
 }
+
+table Symbol  | written: Str {
+  quote       | "'"
+  backslash   | `\`
+  space       | " "
+  prefix      | "N"
+  letter      | "z"
+  punctuation | "%"
+}
+
+test "quotes are read alike beside the letters, digits and punctuation of any script" (
+  symbols: List<Symbol>,
+) {
+  name = symbols.map(symbol => symbol.written).join("")
+  for other in ["é", "É", "ж", "名", "ع", "𐐀", "٣", "５"] {
+    expect pattern_of(name.replace("z", other)) == pattern_of(name).replace("z", other)
+  }
+
+  for other in ["»", "。", "€", "🙂", "\u{a0}"] {
+    expect pattern_of(name.replace("%", other)) == pattern_of(name).replace("%", other)
+  }
+}
