@@ -73,6 +73,8 @@
 - A quoted string may have the prefix `N`, `E`, `X` or `B`, in either case. A quote after any other
   word opens no string, and one that looks like a start, as in `= 'x`, closes none. A backslash
   escapes a quote only before a letter or a digit, so `'O\'Neil'` and `'C:\'` are both strings.
+- In every rule on quotes, a letter or a digit of any script counts as one. Those are Unicode's
+  letters and decimal digits, so a backslash doesn't escape a quote before `²` or `½`.
 - The number of calls doesn't change a shape, so carts with 3 and 30 items are in one group.
 - A request lasts from its first start to its last end. Shapes are listed by their requests' total
   time, and requests slowest first.

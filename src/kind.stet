@@ -69,7 +69,7 @@ fn string_size(before: Str, text: Str) -> Int? {
   var end = prefix + 1
   loop {
     end += (try text[end..].find('\'')) + 1
-    if not (text.get(end) is some(next) and (next.is_letter() or next.is_digit())) { return end }
+    if not starts_with_letter_or_digit(text[end..]) { return end }
 
     // The quote runs into a word. If it's where a string would start, as in `= 'x`, the first quote
     // was a stray. To end here would hide all that's between them, and make other calls similar.
@@ -115,6 +115,11 @@ fn word_size(text: Str) -> Int {
   }
 
   size
+}
+
+fn starts_with_letter_or_digit(text: Str) -> Bool {
+  text.bytes.decode_char(0) is some((first, _))
+    and (unicode.is_letter(first) or unicode.is_digit(first))
 }
 
 fn ends_in_word(text: Str) -> Bool {
