@@ -1231,3 +1231,59 @@ test "an accented letter after a quote neither loses a run nor invents one" with
 
     """)
 }
+
+// Returns a root's line, and then that of a query with these fields added.
+fn query_with(fields: Str) -> Text {
+  line_of(web("r", "", 0, 100)) + line_of(db("a", "r", 5, 95)).replace(`}`, ",{fields}" + `}`)
+}
+
+test "a span is read though an ignored field is repeated, or repeats a key" with scenarios {
+  input = query_with(`"tags":{"peer":"a","peer":"b"},"log":1,"log":[{"id":"x","id":"y"}]`)
+  report = """
+    2 spans in 1 request of 1 shape
+    Times are in ms. █ is own time, ░ is waiting for children, and · is a lost parent.
+
+    === Shape 1: web: GET /
+    1 request, of 100 ms
+    Most own time:
+      90 ms  90%  db: query
+      10 ms  10%  web: GET /
+
+    Request t: 100 ms, 2 spans
+    start  total  own  waiting  timeline      run  operation
+        0    100   10       90  |█░░░░░░░░█|       web: GET / #r
+        5     90   90        0  | █████████|       └─ db: query #a
+
+    """
+
+  with_tool(() => {
+    expect run_command("--width 10 --unit us", input) == CommandResult { stdout: report }
+  })
+}
+
+test "a line that repeats one of a span's own fields is skipped, and the warning names it"
+    with scenarios {
+  report = """
+    1 span in 1 request of 1 shape
+    Times are in ms. █ is own time, ░ is waiting for children, and · is a lost parent.
+
+    === Shape 1: web: GET /
+    1 request, of 100 ms
+    Most own time:
+      100 ms  100%  web: GET /
+
+    Request t: 100 ms, 1 span
+    start  total  own  waiting  timeline      run  operation
+        0    100  100        0  |██████████|       web: GET / #r
+
+    """
+
+  with_tool(() => {
+    expect run_command("--width 10 --unit us", input: query_with(`"service":"db"`))
+      == CommandResult {
+        exit_code: 1,
+        stdout: report,
+        stderr: "spantree: -:2: skipped: \"service\": is given more than once\n",
+      }
+  })
+}
