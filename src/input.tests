@@ -69,3 +69,67 @@ test "a line that isn't a span is refused with the reason" {
   expect problem(`{"trace":"t","id":"a","parent":true,"name":"get","start":0,"end":1}`) != ""
   expect problem(each("[]", "7", `{"trace":`)) != ""
 }
+
+// Each of a span's own fields, with a value for it, and another way that JSON can spell its name.
+table OwnField | value: Str | escaped: Str {
+  trace        | `"t"`      | `\u0074race`
+  id           | `"b"`      | `\u0069d`
+  parent       | `"a"`      | `\u0070arent`
+  service      | `"db"`     | `\u0073ervice`
+  name         | `"get"`    | `\u006eame`
+  start        | `1`        | `\u0073tart`
+  end          | `2`        | `\u0065nd`
+}
+
+table IgnoredKey | written: Str {
+  tags           | "tags"
+  escaped        | `\u0074ags`
+  empty          | ""
+  upper          | "ID"
+}
+
+// Inside an ignored field, any key may repeat, even one that a span has.
+type Key = ignored(IgnoredKey) | own(OwnField)
+type Value = null | number(u8) | list(List<Value>) | object(List<(Key, Value)>)
+
+fn Value.written(self) -> Text {
+  match self {
+    :null => "null"
+    :number(number) => "{number}"
+    :list(items) => "[{items.map(item => item.written()).join(",")}]"
+    :object(members) => object_of(members.map(((key, value)) => match key {
+      :ignored(ignored) => member(ignored.written, value.written())
+      :own(field) => member(field.name, value.written())
+    }))
+  }
+}
+
+fn member(key: Str, value: Str) -> Text { "\"{key}\":{value}" }
+
+fn object_of(members: [Text]) -> Text { `{` + members.join(",") + `}` }
+
+// Returns a span's line, with each of these members put in somewhere.
+fn line_with(added: [(u8, Text)]) -> Text {
+  var members = OwnField.all.map(field => member(field.name, field.value))
+  for (at, written) in added { members.insert(Int(at) % (members.size + 1), written) }
+  object_of(members)
+}
+
+test "ignored fields never change a span, whatever they hold and however they repeat" (
+  ignored: List<(u8, IgnoredKey, Value)>,
+) {
+  added = ignored.map(((at, key, value)) => (at, member(key.written, value.written())))
+  expect parse_span(line_with(added), :ms) == parse_span(line_with([]), :ms)
+}
+
+test "an ignored field may be nested to any depth, and repeat a key there" {
+  depth = each(0, 98, 99, 100, 20_000)
+  nested = "[".repeat(depth) + `{"a":1,"a":2}` + "]".repeat(depth)
+  expect problem(line_with([(0, member("tags", nested))])) == ""
+}
+
+test "a repeat of a span's own field is refused by name, however it's written" (at: u8) {
+  field = each(OwnField.all)
+  repeat = member(each(field.name, field.escaped), each(field.value, "null"))
+  expect problem(line_with([(at, repeat)])) == "\"{field.name}\": is given more than once"
+}
