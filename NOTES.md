@@ -29,9 +29,11 @@
 15. A page's figure for lost parents is never more than its mean page time.
 16. Of a request's placeholders, none is listed before one that starts earlier, or that starts with
     it and is longer.
+17. Repeating an ignored field, or a key inside one, never changes the report or the exit code.
 
 ## Other rules
 - The input is JSON Lines.
+- If a line repeats several of a span's own fields, the warning names the first to be repeated.
 - Two spans are distinct when their trace or their id differs. So where a client and a server share
   an id, as in Zipkin, one of them is left out, and the conflict is reported.
 - Of records that disagree, the longest is kept. Ties go to the later start, and then by the texts.

@@ -59,7 +59,9 @@ Name any number of files, or none (or `-`) for standard input. Each line is a sp
 
 Spans with the same `trace` are one request. `trace`, `id` and `parent` are strings or numbers.
 `service` is optional, and other fields are ignored. `start` and `end` are numbers or RFC 3339
-timestamps, and are rounded to a microsecond.
+timestamps, and are rounded to a microsecond. An ignored field may be repeated, and may repeat any
+key inside it. A line that repeats one of the span's own seven fields is skipped, even if the values
+are equal, with a warning that names the field.
 
 A root's `parent` is left out, null or empty. It may also be just zeros, as in `0` or
 `"0000000000000000"`, unless another span of the request has exactly that id. So if a span whose id

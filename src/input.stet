@@ -13,10 +13,16 @@ pub table Unit | places: Int {
   ns           | -3
 }
 
+type Field = trace | id | parent | service | name | start | end
+
+// An ignored field may hold any JSON, so it mustn't be refused for its keys or its depth.
+const any_json = json.Options { allow_duplicates: true, keep_deeper_raw: true }
+
 // Fails with a json.Error, which names the field that's wrong. Unknown fields are ignored.
 pub fn parse_span(line: [u8], unit: Unit) -> Span {
-  document = json.parse(line)
+  document = json.parse_with(line, any_json)
   record = document.root()
+  refuse_repeated_fields(record)
   trace = read_id(record.at("trace"))
   id = read_id(record.at("id"))
   parent = read_parent(record.at("parent"))
@@ -27,6 +33,17 @@ pub fn parse_span(line: [u8], unit: Unit) -> Span {
   if end < start { fail record.at("end").error("is before the start") }
 
   Span { trace, id, parent, service, name, time: Interval { start, end } }
+}
+
+// If one of a span's own fields is given twice, there's no telling which value was meant.
+fn refuse_repeated_fields(record: json.Node) {
+  members = record.as_object() else return
+  var is_given = [false; Field.all.size]
+  for member in members {
+    field = Field.from_name(member.name) else continue
+    if is_given[Int(field)] { fail record.at(field.name).error("is given more than once") }
+    is_given[Int(field)] = true
+  }
 }
 
 // A number is kept as it's written, so an id of 64 bits or more isn't rounded.
