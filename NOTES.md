@@ -1,9 +1,7 @@
 # Notes
 
 ## Open questions about the spec
-- **What if several spans of CALLER enclose an orphan?** `--caller` was asked to have it adopted by
-  "the span of CALLER that encloses it". Here rule 4 still decides, so none of them adopts it, even
-  if one is below the others. The placeholder says "more than one plausible parent".
+None.
 
 ## Rules that must always hold
 1. Each distinct span appears once, however often it was recorded and whatever its parent is.
@@ -30,6 +28,7 @@
 16. Of a request's placeholders, none is listed before one that starts earlier, or that starts with
     it and is longer.
 17. Repeating an ignored field, or a key inside one, never changes the report or the exit code.
+18. If several plausible spans of CALLER enclose an orphan, even nested ones, none adopts it.
 
 ## Other rules
 - The input is JSON Lines.

@@ -116,7 +116,7 @@ db=web` has `web: POST /pay` adopt `db: INSERT receipt`, since `bank: charge` is
 - The value is split at its first `=`, and the names match a span's `service` exactly. The two may be
   the same, and neither has to be in the input. A value with no `=` or an empty side is a wrong
   option, and so is giving one SERVICE twice.
-- An orphan that several plausible spans of CALLER enclose still isn't adopted.
+- An orphan that several plausible spans of CALLER enclose isn't adopted, even if they're nested.
 - Orphans of other services keep their plausible parents, and a span whose parent was recorded stays
   where it is. The orphans of one lost parent are adopted together or not at all, even if their
   services differ, so each of those services may need a `--caller`.
