@@ -96,6 +96,7 @@ fn cut_children(tree: Tree, row: Cut) -> List<Cut> {
       cuts.count(cut => cut.node == each) <= children[..done].count_of(each)
     }
 
+    // No child that has some length in the stretch is left out.
     invariant every each in children[..done] {
       if has_length_in(tree.time(each), row.stretch) { cuts.any(cut => cut.node == each) }
     }

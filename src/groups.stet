@@ -52,10 +52,6 @@ pub fn group_by_keys<K: Key + Copy>(take trees: List<Tree>, keys: [K]) -> List<G
         and every each in group.trees { has_key(each, group_keys[at], old trees, keys) }
     }
 
-    prove has_key(tree, keys[done], old trees, keys) by {
-      unfold has_key(tree, keys[done], old trees, keys)
-    }
-
     at = positions.get_or_insert(keys[done], groups.size)
     if at == groups.size {
       groups.push(Group { trees: [] })
