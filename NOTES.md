@@ -1,7 +1,11 @@
 # Notes
 
 ## Open questions about the spec
-None.
+REVIEWS.md has two faults that no ticket has asked to change. Each breaks a line under "Other rules".
+- **Should calls for unquoted timestamps be a run?** The rule says never, but today they are one if
+  they differ only in parts that stand alone as numbers, such as the minutes (bug 5).
+- **Should bars be exact in a request of under a millisecond or so?** Today a cell's edges are whole
+  microseconds, so it may show waiting though that took less than half of it (bug 6).
 
 ## Rules that must always hold
 1. Each distinct span appears once, however often it was recorded and whatever its parent is.

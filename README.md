@@ -176,7 +176,8 @@ The records have only times, and don't say who waited for whom, so the path has 
   if the parent only started it and went on.
 
 ## Speed
-In either report, a million spans take about 5 seconds and 1 GB of memory.
+In either report, a million spans take 5 to 15 seconds and 1 to 2 GB of memory. A million requests of
+one span each take the most.
 
 ## What's proved, and what's tested
 The rules listed below are proved, though the proofs don't rule out a crash. The rules rest on these
@@ -214,7 +215,7 @@ That every line of every file is read, and that a warning reaches standard error
 - The time that a request's lost parents cover is exactly the number of microseconds when at least
   one of its placeholders is running. For a page, it's exactly those that are within the entry.
 
-The order of the rows below the top level is only tested, and so is which ids count as just zeros.
+The rest of the order of a tree's rows is only tested, and so is which ids count as just zeros.
 
 **Runs**
 - A run has at least `--min-run` calls. They're children of one parent, and are of one kind. Each
@@ -255,12 +256,15 @@ summary's totals and means over its requests and kinds, and all the text that's 
 times, path times, savings and line on lost parents with slow models, on generated spans. They read
 generated waterfalls back, and check each row's times, path time, parent and run. They also check
 that the printed report has one row for each span, and doesn't depend on the order of the records or
-on which file each is in. Parsing, similar names, the rest of a summary, the bars and the options
-are mostly tested by examples. A script runs 100,000 spans that are wide, deep, looping or all
-orphans. Another checks that the time stays short for 16 arrangements of times and parents, and a
-third for 100,000 runs and placeholders that overlap in five ways. A fourth runs `--by page` on
-100,000 spans in eight arrangements, and a fifth runs both reports on as many with up to 10,000
-`--caller` options. Speed is only tested.
+on which file each is in. Generated lines check that ignored fields never change a span, and
+generated names check numbers, query strings and quotes in any script. The rest of parsing and of a
+summary, the bars and the options are mostly tested by examples.
+
+A script runs 100,000 spans that are wide, deep, looping or all orphans. Another checks that the
+time stays short for 16 arrangements of times and parents, and a third for 100,000 runs and
+placeholders that overlap in five ways. A fourth runs `--by page` on 100,000 spans in eight
+arrangements, and a fifth runs both reports on as many with up to 10,000 `--caller` options. Speed
+is only tested.
 
 **Checked at run time:** that a span doesn't end before it starts, and that its times are in range.
 A line that breaks either is skipped with a warning. Indexes and arithmetic that the compiler can't
