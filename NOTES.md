@@ -1,12 +1,5 @@
 # Notes
 
-## Open questions about the spec
-REVIEWS.md has two faults that no ticket has asked to change. Each breaks a line under "Other rules".
-- **Should calls for unquoted timestamps be a run?** The rule says never, but today they are one if
-  they differ only in parts that stand alone as numbers, such as the minutes (bug 5).
-- **Should bars be exact in a request of under a millisecond or so?** Today a cell's edges are whole
-  microseconds, so it may show waiting though that took less than half of it (bug 6).
-
 ## Rules that must always hold
 1. Each distinct span appears once, however often it was recorded and whatever its parent is.
 2. No span becomes its own ancestor.
@@ -68,7 +61,8 @@ REVIEWS.md has two faults that no ticket has asked to change. Each breaks a line
 - Calls of another kind, or a pause, don't end a run. A call that overlaps a similar sibling does,
   even by a microsecond, and is in no run.
 - Digits inside a word make calls differ, to keep `s3` apart from `s4`. So calls for `user41` and
-  `user42`, `10ms` and `20ms`, or two unquoted timestamps are never a run.
+  `user42`, or `10ms` and `20ms`, are never a run. Calls for unquoted timestamps are similar only if
+  they differ just in parts that stand alone as numbers, such as the minutes of `2027-01-06T10:20:00Z`.
 - A number may have a sign, a fraction or an exponent, or start with `0x`. Any other hex id has at
   least 8 digits. Values with only a comma, a point or a sign between them count as one, as in
   `IN (1, 2, 3)`, `10.0.0.1` and `2027-01-06`.
@@ -103,5 +97,6 @@ REVIEWS.md has two faults that no ticket has asked to change. Each breaks a line
 - A page's "up to N in a row" and "in N requests" count only the calls and runs that the path keeps,
   over all of its requests.
 - A cell of a bar shows waiting only if that took more than half of the span's time in the cell.
+  The cells are widened to whole microseconds, so in a very short request one may show the wrong fill.
 - Times may be up to about 8,000 years either side of zero. Blank lines are ignored.
 - Control characters in the input are printed as U+FFFD. `NO_COLOR` turns color off.
