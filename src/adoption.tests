@@ -1,4 +1,4 @@
-import ./samples { Service, callers_of, sample }
+import ./samples { Service, callers_of, sample, span_of }
 import ./span { Span }
 
 // Says what happens to each lost parent's children, as in "x:a y:ambiguous".
@@ -59,9 +59,9 @@ test "a loop through the orphans' descendants is refused too" {
 // A page, its call to the cart, and a query that both of them enclose.
 fn lost_query() -> List<Span> {
   [
-    Service.web.span("a", "", 0, 100),
-    Service.cart.span("b", "a", 10, 90),
-    Service.db.span("o", "x", 20, 30),
+    span_of("web", "a", "", 0, 100),
+    span_of("cart", "b", "a", 10, 90),
+    span_of("db", "o", "x", 20, 30),
   ]
 }
 
@@ -74,21 +74,21 @@ test "only the spans of an orphan's own caller are plausible, even if there are 
 
 test "an orphan that two of its caller's spans enclose isn't adopted" {
   (start, end) = each((15, 40), (20, 30))
-  second = Service.cart.span("z", each("a", "b"), start, end)
+  second = span_of("cart", "z", each("a", "b"), start, end)
   expect verdicts(lost_query() + [second], [(:db, :cart)]) == "x:ambiguous"
 }
 
 test "a caller's span isn't plausible if it's below the lost parent" {
-  expect verdicts(lost_query() + [Service.cart.span("c", "o", 20, 30)], [(:db, :cart)]) == "x:b"
+  expect verdicts(lost_query() + [span_of("cart", "c", "o", 20, 30)], [(:db, :cart)]) == "x:b"
 }
 
 test "a caller's span is found among any number of longer ones" {
-  crowd = List.filled_by(9, n => Service.web.span("{n}", "a", 2 * n, 99))
+  crowd = List.filled_by(9, n => span_of("web", "{n}", "a", 2 * n, 99))
   expect verdicts(lost_query() + crowd, [(:db, :cart)]) == "x:b"
 }
 
 test "siblings of different services are adopted together or not at all" {
-  spans = lost_query() + [Service.web.span("p", "x", 40, 50)]
+  spans = lost_query() + [span_of("web", "p", "x", 40, 50)]
   expect verdicts(spans, [(:db, :cart), (:web, :cart)]) == "x:b"
   expect verdicts(spans, [(:db, :cart), (:web, :web)]) == "x:not_enclosed"
   expect verdicts(spans, [(:db, :cart)]) == "x:ambiguous"
@@ -96,11 +96,11 @@ test "siblings of different services are adopted together or not at all" {
 
 test "a caller that would close a loop undoes the other adoption on it" {
   spans = [
-    Service.web.span("a", "", 0, 30),
-    Service.db.span("o", "x", 10, 20),
-    Service.db.span("c", "o", 50, 80),
-    Service.web.span("p", "y", 60, 70),
-    Service.cart.span("d", "p", 0, 30),
+    span_of("web", "a", "", 0, 30),
+    span_of("db", "o", "x", 10, 20),
+    span_of("db", "c", "o", 50, 80),
+    span_of("web", "p", "y", 60, 70),
+    span_of("cart", "d", "p", 0, 30),
   ]
 
   expect verdicts(spans) == "x:ambiguous y:c"

@@ -1,5 +1,5 @@
 import random
-import ./samples { Sketch, sample }
+import ./samples { Sketch, sample, span_of }
 
 fn collect(records: [Span]) -> Collection {
   var collection = Collection {}
@@ -29,7 +29,7 @@ test "of two records that disagree, the longer is kept" {
 }
 
 test "of two records that are equally long, the later start wins, and then the texts decide" {
-  loser = Span { ..sample("a", "p", 1, 5, "get"), service: "db" }
+  loser = span_of("db", "a", "p", 1, 5, "get")
   winner = each(
     sample("a", "", 2, 6, "add"),
     sample("a", "q", 1, 5, "add"),

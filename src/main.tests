@@ -2,7 +2,7 @@
 import json
 import server/scenarios { CommandResult, run_command, start_command, write_file }
 import ./interval { Interval }
-import ./samples { Sketch, in_request, sample }
+import ./samples { Sketch, in_request, span_of }
 import ./span { Span }
 
 const web_spans = """
@@ -133,6 +133,8 @@ fn line_of(span: Span) -> Text {
     + "\n"
 }
 
+fn lines_of(spans: [Span]) -> Text { spans.map(span => line_of(span)).join("") }
+
 test "no record is left out without a warning, whichever file it's in" (lines: Lines)
     with scenarios {
   var files: [Text; 2] = ["", ""], records = List<Span>()
@@ -182,34 +184,22 @@ test "a reader that goes away ends the tool with 141" with scenarios {
 
 // Runs the command on these spans, and expects it to print just `report` and succeed.
 fn expect_report(options: Str, spans: [Span], report: Str) {
-  input = spans.map(span => line_of(span)).join("")
   with_tool(() => {
-    expect run_command("{options} --unit us", input) == CommandResult { stdout: report }
+    expect run_command("{options} --unit us", input: lines_of(spans))
+      == CommandResult { stdout: report }
   })
-}
-
-fn web(id: Str, parent: Str, start: Int, end: Int, name: Str = "GET /") -> Span {
-  Span { ..sample(id, parent, start, end, name), service: "web" }
-}
-
-fn db(id: Str, parent: Str, start: Int, end: Int, name: Str = "query") -> Span {
-  Span { ..sample(id, parent, start, end, name), service: "db" }
-}
-
-fn call(service: Str, id: Str, parent: Str, start: Int, end: Int, name: Str) -> Span {
-  Span { ..sample(id, parent, start, end, name), service }
 }
 
 // Returns a worker below the span "a", and the calls that it makes in a row.
 fn worker(id: Str, start: Int, calls: Int, length: Int = 10, name: Str = "get") -> List<Span> {
-  [web(id, "a", start, start + calls * length, "worker")] + List.filled_by(calls, n => {
-    db("{id}{n + 1}", id, start + n * length, start + (n + 1) * length, "{name} {n + 1}")
+  [span_of("web", id, "a", start, start + calls * length, "worker")] + List.filled_by(calls, n => {
+    span_of("db", "{id}{n + 1}", id, start + n * length, start + (n + 1) * length, "{name} {n + 1}")
   })
 }
 
 test "workers that run at the same time save no more than one of them would" with scenarios {
   workers = ["b", "c", "d", "e", "f"].flat_map(id => worker(id, 0, calls: 10))
-  expect_report("--slowest 0", [web("a", "", 0, 100)] + workers, """
+  expect_report("--slowest 0", [span_of("web", "a", "", 0, 100, "GET /")] + workers, """
     56 spans in 1 request of 1 shape
     Times are in ms. █ is own time, ░ is waiting for children, and · is a lost parent.
 
@@ -225,7 +215,7 @@ test "workers that run at the same time save no more than one of them would" wit
 }
 
 test "each request saves the most that it can from runs that don't overlap" with scenarios {
-  shared_spans = [web("a", "", 0, 100)] + worker("c", 20, calls: 6)
+  shared_spans = [span_of("web", "a", "", 0, 100, "GET /")] + worker("c", 20, calls: 6)
   two_touch = shared_spans + worker("b", 0, calls: 4) + worker("d", 40, calls: 4)
   one_is_best = shared_spans + worker("b", 0, calls: 3) + worker("d", 70, calls: 3)
   expect_report("--slowest 0", in_request("r1", two_touch) + in_request("r2", one_is_best), """
@@ -245,7 +235,7 @@ test "each request saves the most that it can from runs that don't overlap" with
 }
 
 test "overlapping runs keep their own lines, and don't affect another kind" with scenarios {
-  spans = [web("a", "", 0, 100)]
+  spans = [span_of("web", "a", "", 0, 100, "GET /")]
     + worker("b", 0, calls: 3, length: 15)
     + worker("c", 5, calls: 3, length: 15)
     + worker("d", 10, calls: 3, length: 20, name: "put")
@@ -286,7 +276,11 @@ test "overlapping runs keep their own lines, and don't affect another kind" with
 }
 
 test "a summary warns that a handler's own time may be a lost parent's" with scenarios {
-  spans = [web("a", "", 0, 100), web("b", "a", 1, 99, "handler"), db("q", "x", 5, 95)]
+  spans = [
+    span_of("web", "a", "", 0, 100, "GET /"),
+    span_of("web", "b", "a", 1, 99, "handler"),
+    span_of("db", "q", "x", 5, 95, "query"),
+  ]
   expect_report("--width 20", in_request("r", spans), """
     3 spans in 1 request of 1 shape
     Times are in ms. █ is own time, ░ is waiting for children, and · is a lost parent.
@@ -310,12 +304,27 @@ test "a summary warns that a handler's own time may be a lost parent's" with sce
 }
 
 test "overlapping lost parents count once, and adopted orphans not at all" with scenarios {
-  queries = [db("c", "x", 10, 20), db("d", "x", 30, 50), db("e", "y", 45, 70)]
-  fractional = Span { ..db("c", "x", 0, 0), time: Interval { start: 10_000, end: 22_500 } }
-  spans = in_request("r1", [web("a", "", 0, 100), web("b", "a", 1, 99, "handler")] + queries)
-    + in_request("r2", [web("a", "", 0, 80), web("b", "a", 1, 79, "handler"), fractional])
-    + in_request("r3", [web("a", "", 0, 50), db("c", "x", 10, 30)])
-  expect_report("--slowest 0", spans, """
+  r1 = in_request("r1", [
+    span_of("web", "a", "", 0, 100, "GET /"),
+    span_of("web", "b", "a", 1, 99, "handler"),
+    span_of("db", "c", "x", 10, 20, "query"),
+    span_of("db", "d", "x", 30, 50, "query"),
+    span_of("db", "e", "y", 45, 70, "query"),
+  ])
+  r2 = in_request("r2", [
+    span_of("web", "a", "", 0, 80, "GET /"),
+    span_of("web", "b", "a", 1, 79, "handler"),
+    Span {
+      ..span_of("db", "c", "x", 0, 0, "query"),
+      time: Interval { start: 10_000, end: 22_500 },
+    },
+  ])
+  r3 = in_request("r3", [
+    span_of("web", "a", "", 0, 50, "GET /"),
+    span_of("db", "c", "x", 10, 30, "query"),
+  ])
+
+  expect_report("--slowest 0", r1 + r2 + r3, """
     10 spans in 3 requests of 2 shapes
     Times are in ms. █ is own time, ░ is waiting for children, and · is a lost parent.
 
@@ -493,17 +502,17 @@ test "--by is shape unless it says page, and takes nothing else" with scenarios 
 
 test "the path cuts children to their parents, and skips those that overlap" with scenarios {
   r1 = in_request("r1", [
-    web("a", "", 0, 100, "GET /"),
-    call("s", "b", "a", -10, 10, "early"),
-    call("s", "c", "a", 10, 41, "overlap"),
-    call("s", "d", "a", 40, 80, "long"),
-    call("s", "e", "a", 50, 80, "short"),
-    db("f", "d", 70, 95, "inner"),
-    call("s", "g", "a", 85, 85, "mark"),
-    call("mail", "h", "a", 90, 190, "send"),
-    call("mail", "i", "h", 90, 120, "connect"),
-    call("mail", "j", "h", 120, 180, "write"),
-    call("job", "k", "", 150, 190, "later"),
+    span_of("web", "a", "", 0, 100, "GET /"),
+    span_of("s", "b", "a", -10, 10, "early"),
+    span_of("s", "c", "a", 10, 41, "overlap"),
+    span_of("s", "d", "a", 40, 80, "long"),
+    span_of("s", "e", "a", 50, 80, "short"),
+    span_of("db", "f", "d", 70, 95, "inner"),
+    span_of("s", "g", "a", 85, 85, "mark"),
+    span_of("mail", "h", "a", 90, 190, "send"),
+    span_of("mail", "i", "h", 90, 120, "connect"),
+    span_of("mail", "j", "h", 120, 180, "write"),
+    span_of("job", "k", "", 150, 190, "later"),
   ])
 
   expect_report("--by page --width 20", r1, """
@@ -538,19 +547,19 @@ test "the path cuts children to their parents, and skips those that overlap" wit
 
 test "a page lists what its slowest tenth waited for, and adds up the small kinds" with scenarios {
   log = Span {
-    ..call("log", "c", "a", 0, 0, "write"),
+    ..span_of("log", "c", "a", 0, 0, "write"),
     time: Interval { start: 61_000, end: 61_500 },
   }
 
   var spans = in_request("r00", [
-    db("d", "a", 70, 270, "retry"),
-    call("dns", "e", "a", 270, 275, "find"),
+    span_of("db", "d", "a", 70, 270, "retry"),
+    span_of("dns", "e", "a", 270, 275, "find"),
   ])
-    + in_request("r02", [call("cache", "d", "a", 70, 170, "fill")])
-    + in_request("r03", [call("auth", "d", "a", 70, 80, "renew")])
+    + in_request("r02", [span_of("cache", "d", "a", 70, 170, "fill")])
+    + in_request("r03", [span_of("auth", "d", "a", 70, 80, "renew")])
   for n, end in [300, 200, 200, 100, 100, 100, 100, 100, 100, 100, 100] {
-    root = web("a", "", 0, end, "GET /item/{n}")
-    spans += in_request("r{n.zero_pad(2)}", [root, db("b", "a", 1, 61, "read"), log])
+    root = span_of("web", "a", "", 0, end, "GET /item/{n}")
+    spans += in_request("r{n.zero_pad(2)}", [root, span_of("db", "b", "a", 1, 61, "read"), log])
   }
 
   expect_report("--by page --slowest 0", spans, """
@@ -573,17 +582,17 @@ test "a page lists what its slowest tenth waited for, and adds up the small kind
 
 test "a page warns of lost parents, and a placeholder can be an entry" with scenarios {
   r1 = in_request("r1", [
-    web("a", "", 0, 100, "POST /pay"),
-    call("bank", "b", "a", 10, 60, "charge"),
-    db("c", "x", 20, 50, "card"),
+    span_of("web", "a", "", 0, 100, "POST /pay"),
+    span_of("bank", "b", "a", 10, 60, "charge"),
+    span_of("db", "c", "x", 20, 50, "card"),
   ])
   r2 = in_request("r2", [
-    web("a", "", 0, 80, "POST /pay"),
-    call("bank", "b", "x", 10, 70, "charge"),
+    span_of("web", "a", "", 0, 80, "POST /pay"),
+    span_of("bank", "b", "x", 10, 70, "charge"),
   ])
   r3 = in_request("r3", [
-    call("auth", "b", "a", 0, 10, "check"),
-    call("bank", "c", "a", 15, 50, "charge"),
+    span_of("auth", "b", "a", 0, 10, "check"),
+    span_of("bank", "c", "a", 15, 50, "charge"),
   ])
 
   expect_report("--by page --width 20", r1 + r2 + r3, """
@@ -627,12 +636,15 @@ test "a page warns of lost parents, and a placeholder can be an entry" with scen
 }
 
 test "pages go by page time and then by kind, and --slowest applies to each" with scenarios {
-  r1 = in_request("r1", [web("a", "", 0, 10, "b"), call("mail", "b", "a", 20, 90, "send")])
-  r2 = in_request("r2", [web("a", "", 0, 20, "b")])
-  r3 = in_request("r3", [web("a", "", 0, 30, "a")])
-  r4 = in_request("r4", [call("api", "a", "", 0, 30, "z")])
-  r5 = in_request("r5", [db("a", "x", 0, 30, "q")])
-  r6 = in_request("r6", [web("a", "", 5, 5, "ping")])
+  r1 = in_request("r1", [
+    span_of("web", "a", "", 0, 10, "b"),
+    span_of("mail", "b", "a", 20, 90, "send"),
+  ])
+  r2 = in_request("r2", [span_of("web", "a", "", 0, 20, "b")])
+  r3 = in_request("r3", [span_of("web", "a", "", 0, 30, "a")])
+  r4 = in_request("r4", [span_of("api", "a", "", 0, 30, "z")])
+  r5 = in_request("r5", [span_of("db", "a", "x", 0, 30, "q")])
+  r6 = in_request("r6", [span_of("web", "a", "", 5, 5, "ping")])
 
   expect_report("--by page --slowest 1 --width 10", r1 + r2 + r3 + r4 + r5 + r6, """
     7 spans in 6 requests of 5 pages
@@ -689,16 +701,19 @@ test "pages go by page time and then by kind, and --slowest applies to each" wit
 
 test "a page totals its shapes, and blames only the calls that it waited for" with scenarios {
   r1 = in_request("r1", [
-    web("a", "", 0, 100, "GET /cart/7"),
-    call("ads", "b", "a", 5, 75, "pick"),
-    db("c", "a", 10, 30, "item 1"),
-    db("d", "a", 30, 60, "item 2"),
-    db("e", "a", 65, 90, "item 3"),
+    span_of("web", "a", "", 0, 100, "GET /cart/7"),
+    span_of("ads", "b", "a", 5, 75, "pick"),
+    span_of("db", "c", "a", 10, 30, "item 1"),
+    span_of("db", "d", "a", 30, 60, "item 2"),
+    span_of("db", "e", "a", 65, 90, "item 3"),
   ])
-  r2 = in_request("r2", [web("a", "", 0, 60, "GET /cart/8"), call("ads", "b", "a", 5, 55, "pick")])
+  r2 = in_request("r2", [
+    span_of("web", "a", "", 0, 60, "GET /cart/8"),
+    span_of("ads", "b", "a", 5, 55, "pick"),
+  ])
   r3 = in_request("r3", [
-    web("a", "", 0, 120, "POST /pay"),
-    call("bank", "b", "a", 10, 100, "charge"),
+    span_of("web", "a", "", 0, 120, "POST /pay"),
+    span_of("bank", "b", "a", 10, 100, "charge"),
   ])
 
   expect_report("--by page --width 20", r1 + r2 + r3, """
@@ -744,22 +759,22 @@ test "a page totals its shapes, and blames only the calls that it waited for" wi
 
 test "batching counts only the calls that are on the path uncut" with scenarios {
   r1 = in_request("r1", [
-    web("a", "", 0, 100, "GET /list"),
-    call("ads", "b", "a", 0, 40, "pick"),
-    call("ads", "b0", "b", 0, 10, "bid 0"),
-    call("ads", "b1", "b", 10, 20, "bid 1"),
-    call("ads", "b2", "b", 20, 30, "bid 2"),
-    call("list", "c", "a", 0, 100, "load"),
-    db("c0", "c", 10, 30, "row 0"),
-    db("c1", "c", 30, 55, "row 1"),
-    db("c2", "c", 60, 90, "row 2"),
-    db("c3", "c", 90, 150, "row 3"),
+    span_of("web", "a", "", 0, 100, "GET /list"),
+    span_of("ads", "b", "a", 0, 40, "pick"),
+    span_of("ads", "b0", "b", 0, 10, "bid 0"),
+    span_of("ads", "b1", "b", 10, 20, "bid 1"),
+    span_of("ads", "b2", "b", 20, 30, "bid 2"),
+    span_of("list", "c", "a", 0, 100, "load"),
+    span_of("db", "c0", "c", 10, 30, "row 0"),
+    span_of("db", "c1", "c", 30, 55, "row 1"),
+    span_of("db", "c2", "c", 60, 90, "row 2"),
+    span_of("db", "c3", "c", 90, 150, "row 3"),
   ])
   r2 = in_request("r2", [
-    web("a", "", 0, 50, "GET /list"),
-    db("c0", "a", 0, 20, "row 0"),
-    db("c1", "a", 20, 40, "row 1"),
-    db("c2", "a", 40, 200, "row 2"),
+    span_of("web", "a", "", 0, 50, "GET /list"),
+    span_of("db", "c0", "a", 0, 20, "row 0"),
+    span_of("db", "c1", "a", 20, 40, "row 1"),
+    span_of("db", "c2", "a", 40, 200, "row 2"),
   ])
 
   expect_report("--by page --width 20", r1 + r2, """
@@ -816,11 +831,14 @@ test "--by page works with --request, --min-run, --unit and color" with scenario
 
 test "a page counts lost parents within its entries, and warns even of 0 ms" with scenarios {
   r1 = in_request("r1", [
-    web("a", "", 0, 100, "GET /cart/7"),
-    call("mail", "b", "x", 80, 300, "send"),
+    span_of("web", "a", "", 0, 100, "GET /cart/7"),
+    span_of("mail", "b", "x", 80, 300, "send"),
   ])
-  r2 = in_request("r2", [web("a", "", 0, 60, "GET /cart/8")])
-  r3 = in_request("r3", [web("a", "", 0, 50, "POST /pay"), call("mail", "b", "x", 70, 400, "send")])
+  r2 = in_request("r2", [span_of("web", "a", "", 0, 60, "GET /cart/8")])
+  r3 = in_request("r3", [
+    span_of("web", "a", "", 0, 50, "POST /pay"),
+    span_of("mail", "b", "x", 70, 400, "send"),
+  ])
 
   expect_report("--by page --slowest 0", r1 + r2 + r3, """
     5 spans in 3 requests of 2 pages
@@ -845,10 +863,10 @@ test "a page counts lost parents within its entries, and warns even of 0 ms" wit
 
 test "--caller has an orphan adopted, and moves no span whose parent was recorded" with scenarios {
   r1 = in_request("r1", [
-    web("a", "", 0, 100, "GET /cart/7"),
-    call("cart", "b", "a", 10, 90, "load"),
-    db("c", "x", 20, 50, "item 1"),
-    db("d", "a", 90, 95, "log"),
+    span_of("web", "a", "", 0, 100, "GET /cart/7"),
+    span_of("cart", "b", "a", 10, 90, "load"),
+    span_of("db", "c", "x", 20, 50, "item 1"),
+    span_of("db", "d", "a", 90, 95, "log"),
   ])
 
   expect_report("--caller db=cart --width 20", r1, """
@@ -874,11 +892,11 @@ test "--caller has an orphan adopted, and moves no span whose parent was recorde
 
 test "an orphan that its caller adopts counts for runs and the critical path" with scenarios {
   r1 = in_request("r1", [
-    web("a", "", 0, 100, "GET /cart/7"),
-    call("cart", "b", "a", 10, 90, "load"),
-    db("c", "b", 20, 30, "item 1"),
-    db("d", "x", 30, 50, "item 2"),
-    db("e", "b", 55, 70, "item 3"),
+    span_of("web", "a", "", 0, 100, "GET /cart/7"),
+    span_of("cart", "b", "a", 10, 90, "load"),
+    span_of("db", "c", "b", 20, 30, "item 1"),
+    span_of("db", "d", "x", 30, 50, "item 2"),
+    span_of("db", "e", "b", 55, 70, "item 3"),
   ])
 
   expect_report("--caller db=cart --by page --width 20", r1, """
@@ -907,10 +925,13 @@ test "an orphan that its caller adopts counts for runs and the critical path" wi
 }
 
 test "--caller matches a service exactly, and holds even if the caller has no span" with scenarios {
-  r1 = in_request("r1", [web("a", "", 0, 100, "GET /cart/7"), db("c", "x", 20, 50, "item 1")])
+  r1 = in_request("r1", [
+    span_of("web", "a", "", 0, 100, "GET /cart/7"),
+    span_of("db", "c", "x", 20, 50, "item 1"),
+  ])
   r2 = in_request("r2", [
-    web("a", "", 0, 100, "GET /cart/7"),
-    call("DB", "c", "x", 20, 50, "item 1"),
+    span_of("web", "a", "", 0, 100, "GET /cart/7"),
+    span_of("DB", "c", "x", 20, 50, "item 1"),
   ])
 
   expect_report("--caller db=cart --width 20", r1 + r2, """
@@ -946,16 +967,16 @@ test "--caller matches a service exactly, and holds even if the caller has no sp
 
 test "--caller may be given for several services, and never splits siblings" with scenarios {
   r1 = in_request("r1", [
-    web("a", "", 0, 100, "GET /cart/7"),
-    call("cart", "b", "a", 10, 90, "load"),
-    db("c", "x", 20, 40, "item 1"),
-    call("cart", "d", "x", 50, 60, "total"),
+    span_of("web", "a", "", 0, 100, "GET /cart/7"),
+    span_of("cart", "b", "a", 10, 90, "load"),
+    span_of("db", "c", "x", 20, 40, "item 1"),
+    span_of("cart", "d", "x", 50, 60, "total"),
   ])
   r2 = in_request("r2", [
-    web("a", "", 0, 100, "GET /cart/7"),
-    call("cart", "b", "a", 10, 90, "load"),
-    db("c", "x", 20, 40, "item 1"),
-    call("mail", "d", "x", 50, 60, "send"),
+    span_of("web", "a", "", 0, 100, "GET /cart/7"),
+    span_of("cart", "b", "a", 10, 90, "load"),
+    span_of("db", "c", "x", 20, 40, "item 1"),
+    span_of("mail", "d", "x", 50, 60, "send"),
   ])
 
   expect_report("--caller db=cart --caller cart=cart --caller mail=a=b --width 20", r1 + r2, """
@@ -1013,8 +1034,12 @@ test "a --caller with no =, an empty side or a repeated service is a wrong optio
 }
 
 test "--caller is split at its first =, and works with the other options" with scenarios {
-  spans = [web("a", "", 0, 100), call("x=y", "b", "a", 10, 90, "load"), db("c", "lost", 20, 50)]
-  input = (spans + in_request("other", spans)).map(span => line_of(span)).join("")
+  spans = [
+    span_of("web", "a", "", 0, 100, "GET /"),
+    span_of("x=y", "b", "a", 10, 90, "load"),
+    span_of("db", "c", "lost", 20, 50, "query"),
+  ]
+  input = lines_of(spans + in_request("other", spans))
   options = "--by {each("shape", "page")} --request t --slowest 1 --unit us --min-run 2 --width 9"
   with_tool(() => {
     result = run_command("--caller db=x=y {options} -", input)
@@ -1023,8 +1048,11 @@ test "--caller is split at its first =, and works with the other options" with s
 }
 
 test "pages stay apart when the caller of their roots isn't recorded" with scenarios {
-  cart = in_request("1", [web("a", "p1", 0, 900, "GET /cart"), db("b", "a", 100, 800, "query 7")])
-  health = in_request("2", [web("a", "p2", 0, 2, "GET /health")])
+  cart = in_request("1", [
+    span_of("web", "a", "p1", 0, 900, "GET /cart"),
+    span_of("db", "b", "a", 100, 800, "query 7"),
+  ])
+  health = in_request("2", [span_of("web", "a", "p2", 0, 2, "GET /health")])
 
   expect_report("--by page --slowest 0", cart + health, """
     3 spans in 2 requests of 2 pages
@@ -1050,10 +1078,13 @@ test "pages stay apart when the caller of their roots isn't recorded" with scena
 
 test "a page below a lost parent is apart from a recorded one, and after it in a tie"
     with scenarios {
-  r1 = in_request("1", [web("a", "p1", 0, 60, "GET /cart/7")])
-  r2 = in_request("2", [db("b", "p2", 20, 40), web("a", "p2", 0, 10, "GET /cart/8")])
-  r3 = in_request("3", [web("a", "", 0, 100, "GET /cart/9")])
-  r4 = in_request("4", [call("api", "a", "p4", 0, 100, "GET /stock")])
+  r1 = in_request("1", [span_of("web", "a", "p1", 0, 60, "GET /cart/7")])
+  r2 = in_request("2", [
+    span_of("db", "b", "p2", 20, 40, "query"),
+    span_of("web", "a", "p2", 0, 10, "GET /cart/8"),
+  ])
+  r3 = in_request("3", [span_of("web", "a", "", 0, 100, "GET /cart/9")])
+  r4 = in_request("4", [span_of("api", "a", "p4", 0, 100, "GET /stock")])
 
   expect_report("--by page --slowest 0", r1 + r2 + r3 + r4, """
     5 spans in 4 requests of 3 pages
@@ -1085,13 +1116,13 @@ test "a page below a lost parent is apart from a recorded one, and after it in a
 }
 
 test "a list and its items are two pages, even with a query string" with scenarios {
-  list = in_request("1", [web("a", "", 0, 900, "GET /products/?lang=en")])
-  item = in_request("2", [web("a", "", 0, 20, "GET /products/42?lang=en")])
+  list = in_request("1", [span_of("web", "a", "", 0, 900, "GET /products/?lang=en")])
+  item = in_request("2", [span_of("web", "a", "", 0, 20, "GET /products/42?lang=en")])
   with_run = in_request("3", [
-    web("r", "", 0, 100, "GET /products/7?lang=en"),
-    db("c0", "r", 0, 30, "SELECT a IN (?, ?)"),
-    db("c1", "r", 30, 60, "SELECT a IN (?1, ?2)"),
-    db("c2", "r", 60, 90, "SELECT a IN (1, 2, 3)"),
+    span_of("web", "r", "", 0, 100, "GET /products/7?lang=en"),
+    span_of("db", "c0", "r", 0, 30, "SELECT a IN (?, ?)"),
+    span_of("db", "c1", "r", 30, 60, "SELECT a IN (?1, ?2)"),
+    span_of("db", "c2", "r", 60, 90, "SELECT a IN (1, 2, 3)"),
   ])
 
   expect_report("--by page --slowest 0", list + item + with_run, """
@@ -1118,22 +1149,23 @@ test "a list and its items are two pages, even with a query string" with scenari
 
 test "a list and its items with a query string are apart in shapes and runs too" with scenarios {
   names: List<Text> = ["GET /p/1?lang=en", "GET /p/?lang=en", "GET /p/2?lang=en"]
-  requests = List.filled_by(3, at => Span { ..web("a", "", 0, 9, names[at]), trace: "{at}" })
-  calls = List.filled_by(3, at => web("{at}", "a", at, at + 1, names[at]))
+  requests =
+    List.filled_by(3, at => Span { ..span_of("web", "a", "", 0, 9, names[at]), trace: "{at}" })
+  calls = List.filled_by(3, at => span_of("web", "{at}", "a", at, at + 1, names[at]))
   with_tool(() => {
-    expect run_command("", input: requests.map(span => line_of(span)).join("")).stdout
+    expect run_command("", input: lines_of(requests)).stdout
       .starts_with("3 spans in 3 requests of 2 shapes")
 
-    input = (calls + [web("a", "", 0, 9)]).map(span => line_of(span)).join("")
+    input = lines_of(calls + [span_of("web", "a", "", 0, 9, "GET /")])
     expect run_command("--min-run 2", input).stdout.contains("»1: 2 calls in a row")
   })
 }
 
 test "of two placeholders that start together, the longer gives the page time" with scenarios {
   spans = [
-    call("auth", "a", "x", 0, 10, "check"),
-    call("cart", "b", "x", 30, 500, "load"),
-    db("c", "y", 0, 20),
+    span_of("auth", "a", "x", 0, 10, "check"),
+    span_of("cart", "b", "x", 30, 500, "load"),
+    span_of("db", "c", "y", 0, 20, "query"),
   ]
 
   expect_report("--by page --width 10", spans, """
@@ -1161,11 +1193,11 @@ test "of two placeholders that start together, the longer gives the page time" w
 
 test "placeholders with the same times follow the roots, by their ids as text" with scenarios {
   spans = [
-    web("r", "", 0, 5),
-    db("a", "9", 10, 40, "read"),
-    db("b", "9", 100, 200, "write"),
-    call("cache", "c", "10", 10, 20, "get"),
-    call("cache", "d", "10", 180, 200, "put"),
+    span_of("web", "r", "", 0, 5, "GET /"),
+    span_of("db", "a", "9", 10, 40, "read"),
+    span_of("db", "b", "9", 100, 200, "write"),
+    span_of("cache", "c", "10", 10, 20, "get"),
+    span_of("cache", "d", "10", 180, 200, "put"),
   ]
 
   expect_report("--width 10", spans, """
@@ -1195,17 +1227,17 @@ test "placeholders with the same times follow the roots, by their ids as text" w
 
 test "an accented letter after a quote neither loses a run nor invents one" with scenarios {
   tags = in_request("1", [
-    web("r", "", 0, 100, "GET /tags"),
-    db("c0", "r", 0, 30, "SELECT tag = 'hiver'"),
-    db("c1", "r", 30, 60, `SELECT tag = 'l\'été'`),
-    db("c2", "r", 60, 90, "SELECT tag = 'automne'"),
+    span_of("web", "r", "", 0, 100, "GET /tags"),
+    span_of("db", "c0", "r", 0, 30, "SELECT tag = 'hiver'"),
+    span_of("db", "c1", "r", 30, 60, `SELECT tag = 'l\'été'`),
+    span_of("db", "c2", "r", 60, 90, "SELECT tag = 'automne'"),
   ])
 
   city = in_request("2", [
-    web("r", "", 0, 95, "GET /city"),
-    db("c0", "r", 0, 30, "/* '90s */ SELECT a WHERE city = 'Évry'"),
-    db("c1", "r", 30, 60, "/* '90s */ DELETE b WHERE city = 'Évry'"),
-    db("c2", "r", 60, 90, "/* '90s */ UPDATE c WHERE city = 'Évry'"),
+    span_of("web", "r", "", 0, 95, "GET /city"),
+    span_of("db", "c0", "r", 0, 30, "/* '90s */ SELECT a WHERE city = 'Évry'"),
+    span_of("db", "c1", "r", 30, 60, "/* '90s */ DELETE b WHERE city = 'Évry'"),
+    span_of("db", "c2", "r", 60, 90, "/* '90s */ UPDATE c WHERE city = 'Évry'"),
   ])
 
   expect_report("--slowest 0", tags + city, """
@@ -1234,7 +1266,8 @@ test "an accented letter after a quote neither loses a run nor invents one" with
 
 // Returns a root's line, and then that of a query with these fields added.
 fn query_with(fields: Str) -> Text {
-  line_of(web("r", "", 0, 100)) + line_of(db("a", "r", 5, 95)).replace(`}`, ",{fields}" + `}`)
+  line_of(span_of("web", "r", "", 0, 100, "GET /"))
+    + line_of(span_of("db", "a", "r", 5, 95, "query")).replace(`}`, ",{fields}" + `}`)
 }
 
 test "a span is read though an ignored field is repeated, or repeats a key" with scenarios {

@@ -4,15 +4,27 @@ import ./lineage { Callers }
 import ./span { Span }
 
 // Returns a span of the request "t". A parent of "" is none, and the times are in milliseconds.
-pub fn sample(id: Str, parent: Str, start: Int, end: Int, name: Str = "work") -> Span {
+pub fn span_of(
+  service: Str,
+  id: Str,
+  parent: Str,
+  start: Int,
+  end: Int,
+  name: Str = "work",
+) -> Span {
   Span {
     trace: "t",
     id,
     parent: if parent.is_empty() { none } else { parent },
-    service: "",
+    service,
     name,
     time: Interval { start: Time(start * 1000), end: Time(end * 1000) },
   }
+}
+
+// Returns such a span with no service.
+pub fn sample(id: Str, parent: Str, start: Int, end: Int, name: Str = "work") -> Span {
+  span_of("", id, parent, start, end, name)
 }
 
 // Generated spans have few ids and times, so that they often repeat, tie, loop or lose a parent.
@@ -68,8 +80,4 @@ pub type Service = web | cart | db
 
 pub fn callers_of(pairs: [(Service, Service)]) -> Callers {
   Frozen.of(Map.of(pairs, ((service, caller)) => ("{service.name}", "{caller.name}")))
-}
-
-pub fn Service.span(self, id: Str, parent: Str, start: Int, end: Int) -> Span {
-  Span { ..sample(id, parent, start, end), service: @name }
 }

@@ -1,4 +1,4 @@
-import ./samples { Sketch, distinct_spans, in_request, sample }
+import ./samples { Sketch, distinct_spans, in_request, sample, span_of }
 import ./span { Span }
 
 // Returns each group's traces. A request's trace is its position.
@@ -23,7 +23,7 @@ test "another kind of call changes a shape" {
 }
 
 test "the same call to another service changes a shape" {
-  elsewhere = page([]) + [Span { ..sample("0", "root", 0, 1, "get"), service: "cache" }]
+  elsewhere = page([]) + [span_of("cache", "0", "root", 0, 1, "get")]
   expect groups_of([page(["get"]), elsewhere]) == ["0", "1"]
 }
 

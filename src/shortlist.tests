@@ -1,4 +1,4 @@
-import ./samples { Letter, Service, Tick, callers_of }
+import ./samples { Letter, Service, Tick, callers_of, span_of }
 
 test "no shortlist has more than four spans" (
   drawn: List<(Service, Letter?, Tick, Tick)>,
@@ -6,7 +6,7 @@ test "no shortlist has more than four spans" (
 ) {
   spans = List.filled_by(drawn.size, id => {
     (service, lost, start, length) = drawn[id]
-    service.span("{id}", lost?.name else "", start, start + length)
+    span_of(service.name, "{id}", lost?.name else "", start, start + length)
   })
 
   lineage = Lineage(spans, each(callers_of([]), callers_of(callers)))

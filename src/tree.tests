@@ -1,5 +1,7 @@
 import random
-import ./samples { Letter, Service, Sketch, Tick, callers_of, distinct_spans, is_zero_id, sample }
+import ./samples {
+  Letter, Service, Sketch, Tick, callers_of, distinct_spans, is_zero_id, sample, span_of,
+}
 
 // Writes a tree as in "a(b c) ?x(d)", where ?x is the placeholder for x.
 fn outline(spans: [Span]) -> Text {
@@ -168,7 +170,7 @@ test "with callers too, every span gets the parent that the model gives it" (
 ) {
   spans = List.filled_by(drawn.size, at => {
     (service, parent, from, to) = drawn[at]
-    service.span(Letter.all[at].name, parent?.name else "", min(from, to), max(from, to))
+    span_of(service.name, Letter.all[at].name, parent?.name else "", min(from, to), max(from, to))
   })
 
   for count in 1..=spans.size {

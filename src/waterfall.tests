@@ -1,6 +1,6 @@
 import ./interval { Interval }
 import ./runs { find_runs }
-import ./samples { Sketch, distinct_spans, sample }
+import ./samples { Sketch, distinct_spans, sample, span_of }
 
 fn draw(spans: [Span], has_color: Bool = false) -> Text {
   tree = Tree(spans)
@@ -9,7 +9,7 @@ fn draw(spans: [Span], has_color: Bool = false) -> Text {
 
 test "each row has a span's times, its bar and its place in the tree" {
   spans = [
-    Span { ..sample("a", "", 1000, 1100, "GET /cart"), service: "web" },
+    span_of("web", "a", "", 1000, 1100, "GET /cart"),
     sample("b", "a", 1010, 1060),
     sample("c", "b", 1020, 1030),
     sample("d", "a", 1040, 1080),
