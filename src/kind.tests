@@ -24,6 +24,11 @@ test "what only resembles a number stays as it is" {
   expect pattern_of(name) == name
 }
 
+test "unquoted timestamps are similar only if they differ just in numbers that stand alone" {
+  expect pattern_of("slot 2027-01-06T10:{each("00", "20")}:00Z") == "slot ?-06T10:?:00Z"
+  expect pattern_of("slot 2027-01-06T11:00:00Z") == "slot ?-06T11:?:00Z"
+}
+
 test "calls to different services aren't similar" {
   call = sample("a", "", 0, 1, "GET 1")
   expect Kind.of(call) == Kind.of(Span { ..call, name: "GET 2" })

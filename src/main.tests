@@ -29,6 +29,13 @@ test "spans are gathered from files and standard input" with scenarios {
   })
 }
 
+test "input with no spans is no error" with scenarios {
+  with_tool(() => {
+    expect run_command("--by page", input: "\n")
+      == CommandResult { stdout: "0 spans in 0 requests of 0 pages\n" }
+  })
+}
+
 // Options
 
 test "--request picks one request" with scenarios {
@@ -71,6 +78,36 @@ test "--unit says what the times count" with scenarios {
   with_tool(() => {
     expect run_command("web --unit s").stdout.contains("Request t1: 100,000 ms")
     expect run_command("web --unit us").stdout.contains("Request t1: 0.1 ms")
+  })
+}
+
+test "timestamps and numbers in the --unit can be mixed" with scenarios {
+  input = """
+    \{"trace":"r1","id":"a","service":"web","name":"GET /","start":"2027-01-06T01:00:00+01:00","end":"2027-01-06T00:00:00.1Z"}
+    \{"trace":"r1","id":"b","parent":"a","service":"db","name":"query","start":1799193600.02,"end":1799193600.0505}
+    \{"trace":"r2","id":"a","service":"web","name":"GET /other","start":0,"end":1}
+
+    """
+  report = """
+    2 spans in 1 request of 1 shape
+    Times are in ms. █ is own time, ░ is waiting for children, and · is a lost parent.
+
+    === Shape 1: web: GET /
+    1 request, of 100 ms
+    Most own time:
+      69.5 ms  70%  web: GET /
+      30.5 ms  31%  db: query
+
+    Request r1: 100 ms, 2 spans
+    start  total   own  waiting  timeline      run  operation
+      0.0  100.0  69.5     30.5  |██░░░█████|       web: GET / #a
+     20.0   30.5  30.5      0.0  |  ███     |       └─ db: query #b
+
+    """
+
+  with_tool(() => {
+    expect run_command("--unit s --request r1 --width 10", input)
+      == CommandResult { stdout: report }
   })
 }
 

@@ -172,3 +172,34 @@ test "--caller is split at its first =, and works with the other options" with s
     expect (result.exit_code, result.stdout.count("#c  [adopted")) == (0, 1)
   })
 }
+
+test "an orphan inside nested spans of its caller stays below a placeholder" with scenarios {
+  r = in_request("r", [
+    span_of("web", "a", "", 0, 100, "GET /cart/7"),
+    span_of("cart", "b", "a", 5, 95, "handle"),
+    span_of("cart", "c", "b", 10, 90, "load"),
+    span_of("db", "d", "x", 20, 80, "query"),
+  ])
+
+  expect_report("--caller db=cart --by page --width 10", r, """
+    4 spans in 1 request of 1 page
+    Times are in ms. █ is own time, ░ is waiting for children, and · is a lost parent.
+
+    === Page 1: web: GET /cart/?
+    1 request, of 100 ms
+    Lost parents cover 60 ms per request, which their callers may show as path time.
+    Critical path, mean of all and of the slowest 1:
+      80 ms  80%  80 ms  80%  cart: load
+      10 ms  10%  10 ms  10%  cart: handle
+      10 ms  10%  10 ms  10%  web: GET /cart/?
+
+    Request r: 100 ms, 4 spans
+    start  total  own  waiting  path  timeline      run  operation
+        0    100   10       90    10  |█░░░░░░░░█|       web: GET /cart/7 #a
+        5     90   10       80    10  | ░░░░░░░░█|       └─ cart: handle #b
+       10     80   80        0    80  | ████████ |          └─ cart: load #c
+       20     60    ?        ?        |  ······  |       (lost parent #x)  [more than one plausible parent]
+       20     60   60        0        |  ██████  |       └─ db: query #d
+
+    """)
+}

@@ -227,3 +227,45 @@ test "of two placeholders that start together, the longer gives the page time" w
 
     """)
 }
+
+test "a recorded loop is cut, and adoptions that would make one are refused" with scenarios {
+  r1 = in_request("r1", [
+    span_of("web", "a", "b", 0, 100, "ping"),
+    span_of("web", "b", "a", 20, 60, "pong"),
+  ])
+  r2 = in_request("r2", [
+    span_of("web", "o", "x", 0, 50, "left"),
+    span_of("web", "p", "y", 0, 50, "right"),
+  ])
+
+  expect_report("--width 10", r1 + r2, """
+    4 spans in 2 requests of 2 shapes
+    Times are in ms. █ is own time, ░ is waiting for children, and · is a lost parent.
+
+    === Shape 1: web: ping
+    1 request, of 100 ms
+    Most own time:
+      60 ms  60%  web: ping
+      40 ms  40%  web: pong
+
+    Request r1: 100 ms, 2 spans
+    start  total  own  waiting  timeline      run  operation
+        0    100   60       40  |██░░░░████|       web: ping #a  [cut from #b to break a loop]
+       20     40   40        0  |  ████    |       └─ web: pong #b
+
+    === Shape 2: web: left
+    1 request, of 50 ms
+    Lost parents cover 50 ms, which their callers may show as own time.
+    Most own time:
+      50 ms  50%  web: left
+      50 ms  50%  web: right
+
+    Request r2: 50 ms, 2 spans
+    start  total  own  waiting  timeline      run  operation
+        0     50    ?        ?  |··········|       (lost parent #x)  [adopting its children would make a loop]
+        0     50   50        0  |██████████|       └─ web: left #o
+        0     50    ?        ?  |··········|       (lost parent #y)  [adopting its children would make a loop]
+        0     50   50        0  |██████████|       └─ web: right #p
+
+    """)
+}

@@ -126,3 +126,84 @@ test "a line that repeats one of a span's own fields is skipped, and the warning
       }
   })
 }
+
+test "copies and conflicts are settled across files and standard input" with scenarios {
+  web = """
+    \{"trace":"r","id":"a","service":"web","name":"GET /cart/7","start":0,"end":100}
+    \{"trace":"r","id":"a","service":"web","name":"GET /cart/7","start":0,"end":100}
+
+    """
+  db = """
+    \{"trace":"r","id":"c","parent":"b","service":"db","name":"query","start":20,"end":70}
+
+    """
+  input = """
+    \{"trace":"r","id":"b","parent":"a","service":"cart","name":"load","start":10,"end":90}
+    \{"trace":"r","id":"c","parent":"b","service":"db","name":"query","start":20,"end":40}
+
+    """
+  report = """
+    3 spans in 1 request of 1 shape
+    Times are in ms. █ is own time, ░ is waiting for children, and · is a lost parent.
+
+    === Shape 1: web: GET /cart/?
+    1 request, of 100 ms
+    Most own time:
+      50 ms  50%  db: query
+      30 ms  30%  cart: load
+      20 ms  20%  web: GET /cart/?
+
+    Request r: 100 ms, 3 spans
+    start  total  own  waiting  timeline      run  operation
+        0    100   20       80  |█░░░░░░░░█|       web: GET /cart/7 #a
+       10     80   30       50  | █░░░░░██ |       └─ cart: load #b
+       20     50   50        0  |  █████   |          └─ db: query #c
+
+    """
+
+  with_tool(() => {
+    write_file("web.jsonl", web)
+    write_file("db.jsonl", db)
+    expect run_command("web.jsonl - db.jsonl --width 10", input) == CommandResult {
+      exit_code: 1,
+      stdout: report,
+      stderr: "spantree: db.jsonl:1: span c of request r differs from an earlier record of it, "
+        + "and only the longest is kept\n",
+    }
+  })
+}
+
+test "a blank line counts in the warnings' numbers, and control characters are replaced"
+    with scenarios {
+  input = """
+    \{"trace":"r","id":"a","service":"web","name":"GET /\\u001b[2J","start":0,"end":100}
+
+    \{"trace":"r","id":"b","parent":"a","service":"db","name":"query","start":60,"end":50}
+    \{"trace":"r","id":
+    \{"trace":"r","id":"d","parent":"a","service":"db","name":"write\\nagain","start":70,"end":90}
+
+    """
+  report = """
+    2 spans in 1 request of 1 shape
+    Times are in ms. █ is own time, ░ is waiting for children, and · is a lost parent.
+
+    === Shape 1: web: GET /�[2J
+    1 request, of 100 ms
+    Most own time:
+      80 ms  80%  web: GET /�[2J
+      20 ms  20%  db: write�again
+
+    Request r: 100 ms, 2 spans
+    start  total  own  waiting  timeline      run  operation
+        0    100   80       20  |███████░░█|       web: GET /�[2J #a
+       70     20   20        0  |       ██ |       └─ db: write�again #d
+
+    """
+
+  with_tool(() => {
+    result = run_command("--width 10", input)
+    expect (result.exit_code, result.stdout) == (1, report)
+    expect result.stderr.lines().map(line => line.cut_text(": skipped: ").0)
+      == ["spantree: -:3", "spantree: -:4"]
+  })
+}

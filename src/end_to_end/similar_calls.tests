@@ -89,3 +89,40 @@ test "an accented letter after a quote neither loses a run nor invents one" with
 
     """)
 }
+
+test "values of every sort are similar, and calls that overlap end a run" with scenarios {
+  r = in_request("r", [
+    span_of("web", "a", "", 0, 100, "GET /cart/7"),
+    span_of("db", "c0", "a", 0, 10, "get 5f3a9c01"),
+    span_of("db", "c1", "a", 10, 30, "get 123e4567-e89b-12d3-a456-426614174000"),
+    span_of("db", "c2", "a", 30, 50, "get 0x1f"),
+    span_of("db", "c3", "a", 40, 60, "get 7"),
+    span_of("db", "c4", "a", 60, 70, "get -1.5"),
+    span_of("db", "c5", "a", 70, 100, "get 'x'"),
+  ])
+
+  expect_report("--min-run 2 --width 10", r, """
+    7 spans in 1 request of 1 shape
+    Times are in ms. █ is own time, ░ is waiting for children, and · is a lost parent.
+
+    === Shape 1: web: GET /cart/?
+    1 request, of 100 ms
+    Most own time:
+      110 ms  100%  db: get ?
+    Batching might save:
+      20 ms  up to 2 in a row  in 1 request  db: get ?
+
+    Request r: 100 ms, 7 spans
+    start  total  own  waiting  timeline      run  operation
+        0    100    0      100  |░░░░░░░░░░|       web: GET /cart/7 #a
+        0     10   10        0  |█         |  »1   ├─ db: get 5f3a9c01 #c0
+       10     20   20        0  | ██       |  »1   ├─ db: get 123e4567-e89b-12d3-a456-426614174000 #c1
+       30     20   20        0  |   ██     |       ├─ db: get 0x1f #c2
+       40     20   20        0  |    ██    |       ├─ db: get 7 #c3
+       60     10   10        0  |      █   |  »2   ├─ db: get -1.5 #c4
+       70     30   30        0  |       ███|  »2   └─ db: get 'x' #c5
+    »1: 2 calls in a row took 30 ms, and one batch might save 10 ms: db: get ?
+    »2: 2 calls in a row took 40 ms, and one batch might save 10 ms: db: get ?
+
+    """)
+}
