@@ -1,7 +1,4 @@
-import ./interval { Time }
-import ./samples { Tick }
-
-fn between(a: Time, b: Time) -> Interval { Interval { start: min(a, b), end: max(a, b) } }
+import ./samples { Tick, between }
 
 test "with no children, all of the time is its own" { expect own_time(between(3, 10), []) == 7 }
 

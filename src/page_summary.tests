@@ -1,6 +1,6 @@
-import ./interval { Interval, Time }
+import ./interval { Interval }
 import ./runs { find_runs }
-import ./samples { Sketch, Tick, distinct_spans, sample }
+import ./samples { Sketch, Tick, distinct_spans, request_of, sample }
 import ./span { Span }
 
 fn summarize(requests: [List<Span>], min_run: MinRun = 3) -> Text {
@@ -8,22 +8,9 @@ fn summarize(requests: [List<Span>], min_run: MinRun = 3) -> Text {
   page_summary(1, trees, trees.map(tree => find_runs(tree, min_run)), min_run)
 }
 
-// Returns a request whose root makes these calls in turn. The times are in microseconds.
-fn visit(page_time: Int, calls: [(Str, Int)] = []) -> List<Span> {
-  var spans = List<Span>(), now = 0
-  for (name, length) in calls {
-    time = Interval { start: Time(now), end: Time(now + length) }
-    spans.push(Span { ..sample("{spans.size}", "root", 0, 0, name), time })
-    now += length
-  }
-
-  time = Interval { start: 0, end: Time(page_time) }
-  spans + [Span { ..sample("root", "", 0, 0, "page"), time }]
-}
-
 test "a kind is listed from exactly 1%, and the others come last however much they add up to" {
-  calls = [("one", 1000), ("less", 999), ("also", 999)]
-  expect summarize([visit(100_000, calls)]) == """
+  calls = [("one", 1ms), ("less", 999us), ("also", 999us)]
+  expect summarize([request_of("page", 100ms, calls)]) == """
     === Page 1: page
     1 request, of 100 ms
     Critical path, mean of all and of the slowest 1:
@@ -35,12 +22,14 @@ test "a kind is listed from exactly 1%, and the others come last however much th
 }
 
 test "1% of either all the requests or the slowest is enough to be listed" {
-  text = summarize([visit(1000, [("slow", 10), ("rare", 9)]), visit(900, [("fast", 19)])])
+  slowest = request_of("page", 1ms, [("slow", 10us), ("rare", 9us)])
+  text = summarize([slowest, request_of("page", 900us, [("fast", 19us)])])
   expect text.lines()[4..].map(line => line.cut_last(' ').1) == ["fast", "slow", "(others)"]
 }
 
 test "kinds go by their exact totals, even where their means are equal" {
-  expect summarize([visit(5, [("a", 2), ("b", 3)]), visit(0)]).ends_with("""
+  slowest = request_of("page", 5us, [("a", 2us), ("b", 3us)])
+  expect summarize([slowest, request_of("page", 0ms)]).ends_with("""
       0.001 ms  60%  0.003 ms  60%  b
       0.001 ms  40%  0.002 ms  40%  a
 
@@ -49,19 +38,21 @@ test "kinds go by their exact totals, even where their means are equal" {
 
 test "the slowest tenth is rounded up" {
   (requests, slowest) = each((1, "1"), (10, "1"), (11, "2"), (20, "2"), (10_000, "1,000"))
-  expect summarize(List.filled(requests, visit(1))).contains("of the slowest {slowest}:\n")
+  expect summarize(List.filled(requests, request_of("page", 1us)))
+    .contains("of the slowest {slowest}:\n")
 }
 
 test "a page that takes no time has nothing to list, and its name can't control the terminal" {
   expect summarize([[sample("a", "", 5, 5, "\u{1b}")]])
     == "=== Page 1: \u{fffd}\n1 request, of 0 ms\n"
-  expect not summarize([visit(9, [("\u{1b}", 5)])]).contains("\u{1b}")
+  expect not summarize([request_of("page", 9us, [("\u{1b}", 5us)])]).contains("\u{1b}")
 }
 
 test "lost parents count only while the entry is running" {
   (start, end, covered) = each((5, 15, "0"), (1, 15, "0"), (-5, 0, "0"), (-5, 15, "0.333"))
   orphan = sample("o", "x", start, end)
-  expect summarize([visit(1000) + [orphan], visit(1000), visit(1000)]).lines()[2]
+  request = request_of("page", 1ms)
+  expect summarize([request + [orphan], request, request]).lines()[2]
     == "Lost parents cover {covered} ms per request, which their callers may show as path time."
 }
 
@@ -71,7 +62,7 @@ test "a placeholder that's the entry covers just the page time" {
 }
 
 test "totals can be too large for an Int" {
-  expect summarize(List.filled(400, visit(250_000_000_000_000_000)))
+  expect summarize(List.filled(400, request_of("page", 250_000_000_000s)))
     .ends_with("  250,000,000,000,000 ms  100%  250,000,000,000,000 ms  100%  page\n")
 }
 
@@ -151,7 +142,7 @@ test "the path's list and the line on lost parents are those that a slow model f
 }
 
 test "a run keeps the calls on both sides of one that's off the path, if enough remain" {
-  gets = visit(40_000, List.filled(4, ("get", 10_000)))
+  gets = request_of("page", 40ms, List.filled(4, ("get", 10ms)))
   spans = gets + [sample("cover", "root", 10, 30, "cover")]
   expect rows_below("Batching", summarize([spans], 2))
     == ["10 ms 10 ms up to 2 in a row in 1 request get"]
@@ -159,12 +150,13 @@ test "a run keeps the calls on both sides of one that's off the path, if enough 
 }
 
 test "a call with no length doesn't count toward a run" {
-  expect not summarize([visit(9, [("get", 4), ("get", 0), ("get", 4)])]).contains("Batching")
+  calls = [("get", 4us), ("get", 0us), ("get", 4us)]
+  expect not summarize([request_of("page", 9us, calls)]).contains("Batching")
 }
 
 test "a run that only faster requests waited for saves the slowest nothing" {
-  faster = visit(9000, List.filled(3, ("get", 1000)))
-  expect rows_below("Batching", summarize([visit(10_000), faster, faster]))
+  faster = request_of("page", 9ms, List.filled(3, ("get", 1ms)))
+  expect rows_below("Batching", summarize([request_of("page", 10ms), faster, faster]))
     == ["1.333 ms 0 ms up to 3 in a row in 2 requests get"]
 }
 

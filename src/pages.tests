@@ -1,4 +1,4 @@
-import ./samples { Sketch, distinct_spans, in_request, sample }
+import ./samples { Sketch, distinct_spans, in_request, request_of, sample, span_of }
 import ./span { Span }
 
 // Returns each page's traces. A request's trace is its position.
@@ -7,14 +7,14 @@ fn pages_of(requests: [List<Span>]) -> List<Text> {
   group_by_page(trees).map(group => group.trees.map(tree => tree.trace()).join(" "))
 }
 
-fn visit(name: Str, end: Int = 100, service: Str = "") -> List<Span> {
-  [Span { ..sample("root", "", 0, end, name), service }]
-}
-
-test "only the entry's kind decides a page" {
-  with_more = visit("cart 2") + [sample("a", "root", 0, 9, "get"), sample("b", "", 5, 9, "job")]
-  expect pages_of([visit("cart 1"), with_more, visit("pay"), visit("cart 3", service: "api")])
-    == ["0 1", "2", "3"]
+test "a recorded entry's kind decides its page, whatever other rows follow" {
+  more = [sample("a", "root", 0, 9, "get"), sample("b", "", 5, 9, "job")]
+  expect pages_of([
+    request_of("cart 1", 100ms),
+    request_of("cart 2", 100ms) + more,
+    request_of("pay", 100ms),
+    [span_of("api", "root", "", 0, 100, "cart 3")],
+  ]) == ["0 1", "2", "3"]
 }
 
 test "a request that starts with a placeholder goes by its first child, on a page of its own" {
@@ -24,24 +24,28 @@ test "a request that starts with a placeholder goes by its first child, on a pag
     [sample("a", "y", 2, 9, "put"), sample("b", "y", 0, 1, "get 2")],
   ]
 
-  expect pages_of(lost + [visit("get 3", 9)]) == ["0 2", "3", "1"]
+  expect pages_of(lost + [request_of("get 3", 9ms)]) == ["0 2", "3", "1"]
   expect page_of(Tree(lost[0])).label() == "get ? (below a lost parent)"
 }
 
 test "a recorded entry's name can't put it on a page that's below a lost parent" {
   name = each("(lost parent)", "get (below a lost parent)")
-  expect pages_of([[sample("a", "x", 0, 9, "get")], visit(name)]) == ["1", "0"]
+  expect pages_of([[sample("a", "x", 0, 9, "get")], request_of(name, 100ms)]) == ["1", "0"]
 }
 
 test "pages and their requests go by page time, and not by how long a request lasts" {
-  outlived = [sample("late", "root", 0, 900)]
-  expect pages_of([visit("get", 40) + outlived, visit("get", 50)]) == ["1 0"]
-  expect pages_of([visit("get", 40) + outlived, visit("put", 30), visit("put", 20)]) == ["1 2", "0"]
+  outlived = request_of("get", 40ms) + [sample("late", "root", 0, 900)]
+  expect pages_of([outlived, request_of("get", 50ms)]) == ["1 0"]
+  expect pages_of([outlived, request_of("put", 30ms), request_of("put", 20ms)]) == ["1 2", "0"]
 }
 
 test "ties between pages go by service and then name, and not by their labels or traces" {
-  expect pages_of([visit("a", 9, "b"), visit("z", 9, "a"), visit("y", 9, "a"), visit("z", 9)])
-    == ["3", "2", "1", "0"]
+  expect pages_of([
+    [span_of("b", "root", "", 0, 9, "a")],
+    [span_of("a", "root", "", 0, 9, "z")],
+    [span_of("a", "root", "", 0, 9, "y")],
+    [span_of("", "root", "", 0, 9, "z")],
+  ]) == ["3", "2", "1", "0"]
 }
 
 test "the pages and their order are those that a slow model finds" (

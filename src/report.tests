@@ -1,5 +1,5 @@
 import random
-import ./samples { Service, Sketch, callers_of, in_request, is_zero_id, sample }
+import ./samples { Service, Sketch, callers_of, in_request, is_zero_id, request_of, sample }
 import ./span { Span }
 
 fn report_on(
@@ -35,15 +35,13 @@ test "with no spans, the report says so" {
   expect report_on([], :page).utf8() == "0 spans in 0 requests of 0 pages\n"
 }
 
-// Returns a request whose root makes some calls in a row.
-fn page(trace: Str, name: Str, calls: Int) -> List<Span> {
-  queries = List.filled_by(calls, n => sample("{n}", "root", n, n + 1, "get"))
-  in_request(trace, queries + [sample("root", "", 0, calls, name)])
-}
-
 test "shapes are numbered, and each has its slowest requests with their own runs" {
-  carts = [2, 5, 3, 4].flat_map(calls => page("c{calls}", "cart", calls))
-  text = report_on(page("p", "pay", 1) + carts, :shape, slowest: 2).utf8_lossy()
+  pay = in_request("p", request_of("pay", 1ms, [("get", 1ms)]))
+  carts = [2, 5, 3, 4].flat_map(calls => {
+    in_request("c{calls}", request_of("cart", 1ms * calls, List.filled(calls, ("get", 1ms))))
+  })
+
+  text = report_on(pay + carts, :shape, slowest: 2).utf8_lossy()
   outline =
     text.lines().filter(line => ["===", "Request", "»", "("].any(start => line.starts_with(start)))
   expect text.lines()[0] == "20 spans in 5 requests of 2 shapes"

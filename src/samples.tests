@@ -3,6 +3,9 @@ import ./interval { Interval, Time }
 import ./lineage { Callers }
 import ./span { Span }
 
+// The two times are in microseconds, and may be in either order.
+pub fn between(a: Time, b: Time) -> Interval { Interval { start: min(a, b), end: max(a, b) } }
+
 // Returns a span of the request "t". A parent of "" is none, and the times are in milliseconds.
 pub fn span_of(
   service: Str,
@@ -25,6 +28,20 @@ pub fn span_of(
 // Returns such a span with no service.
 pub fn sample(id: Str, parent: Str, start: Int, end: Int, name: Str = "work") -> Span {
   span_of("", id, parent, start, end, name)
+}
+
+// Returns a request whose root starts at 0, and makes these calls back to back from then. Each has
+// a name and a length. The root's id is "root", and a call's is its position.
+pub fn request_of(name: Str, length: Duration, calls: [(Str, Duration)] = []) -> List<Span> {
+  root = Span { ..sample("root", "", 0, 0, name), time: between(0, Time(length.micros())) }
+  var spans: List<Span> = [root], now: Time = 0
+  for id, (call, took) in calls {
+    time = between(now, Time(now + took.micros()))
+    spans.push(Span { ..sample("{id}", "root", 0, 0, call), time })
+    now = time.end
+  }
+
+  spans
 }
 
 // Generated spans have few ids and times, so that they often repeat, tie, loop or lose a parent.

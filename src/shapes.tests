@@ -1,4 +1,4 @@
-import ./samples { Sketch, distinct_spans, in_request, sample, span_of }
+import ./samples { Sketch, distinct_spans, in_request, request_of, sample, span_of }
 import ./span { Span }
 
 // Returns each group's traces. A request's trace is its position.
@@ -7,29 +7,28 @@ fn groups_of(requests: [List<Span>]) -> List<Text> {
   group_by_shape(trees).map(group => group.trees.map(tree => tree.trace()).join(" "))
 }
 
-// Returns a request whose root makes these calls in turn.
-fn page(calls: [Str], end: Int = 100) -> List<Span> {
-  var spans: List<Span> = [sample("root", "", 0, end)]
-  for at, name in calls { spans.push(sample("{at}", "root", at, at + 1, name)) }
-  spans
+// Only the names of the calls matter to a shape.
+fn calling(names: [Str], length: Duration = 100ms) -> List<Span> {
+  request_of("work", length, names.map(name => (name, 1ms)))
 }
 
 test "values, the order of calls and their number don't change a shape" {
-  expect groups_of([page(["auth", "get 1"]), page(["get 2", "get 3", "get 4", "auth"])]) == ["0 1"]
+  expect groups_of([calling(["auth", "get 1"]), calling(["get 2", "get 3", "get 4", "auth"])])
+    == ["0 1"]
 }
 
 test "another kind of call changes a shape" {
-  expect groups_of([page(["get"]), page(["get", "put"]), page([])]) == ["0", "1", "2"]
+  expect groups_of([calling(["get"]), calling(["get", "put"]), calling([])]) == ["0", "1", "2"]
 }
 
 test "the same call to another service changes a shape" {
-  elsewhere = page([]) + [span_of("cache", "0", "root", 0, 1, "get")]
-  expect groups_of([page(["get"]), elsewhere]) == ["0", "1"]
+  elsewhere = calling([]) + [span_of("cache", "0", "root", 0, 1, "get")]
+  expect groups_of([calling(["get"]), elsewhere]) == ["0", "1"]
 }
 
 test "the same calls with other parents are another shape" {
-  nested = page(["auth"]) + [sample("x", "0", 0, 1, "get")]
-  expect groups_of([page(["auth", "get"]), nested]) == ["0", "1"]
+  nested = calling(["auth"]) + [sample("x", "0", 0, 1, "get")]
+  expect groups_of([calling(["auth", "get"]), nested]) == ["0", "1"]
 }
 
 test "the id of a lost parent doesn't change a shape" {
@@ -38,8 +37,10 @@ test "the id of a lost parent doesn't change a shape" {
 }
 
 test "the costliest shape comes first, and within it the slowest request" {
-  expect groups_of([page(["put"], 100), page(["get"], 50), page(["get"], 60)]) == ["2 1", "0"]
-  expect groups_of([page(["get"], 40), page(["get"], 50), page(["put"], 100)]) == ["2", "1 0"]
+  expect groups_of([calling(["put"], 100ms), calling(["get"], 50ms), calling(["get"], 60ms)])
+    == ["2 1", "0"]
+  expect groups_of([calling(["get"], 40ms), calling(["get"], 50ms), calling(["put"], 100ms)])
+    == ["2", "1 0"]
 }
 
 // Spells a shape out in full.

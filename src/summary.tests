@@ -1,6 +1,6 @@
 import ./interval { Interval }
 import ./runs { find_runs }
-import ./samples { Sketch, Tick, distinct_spans, sample }
+import ./samples { Sketch, Tick, distinct_spans, request_of, sample }
 import ./span { Span }
 
 fn summarize(requests: [List<Span>]) -> Text {
@@ -9,13 +9,13 @@ fn summarize(requests: [List<Span>]) -> Text {
 }
 
 // Returns a request that makes a query of 10 ms for each item.
-fn cart(items: Int, end: Int) -> List<Span> {
-  queries = List.filled_by(items, n => sample("{n}", "root", n * 10, n * 10 + 10, "get {n}"))
-  [sample("root", "", 0, end, "GET /cart/{items}")] + queries
+fn cart(items: Int, length: Duration) -> List<Span> {
+  names = List.filled_by(items, n => "get {n}")
+  request_of("GET /cart/{items}", length, names.map(name => (name[..], 10ms)))
 }
 
 test "a summary has the durations, the own times and the runs of all the requests" {
-  expect summarize([cart(9, 100), cart(3, 45), cart(2, 30), cart(1, 25)]) == """
+  expect summarize([cart(9, 100ms), cart(3, 45ms), cart(2, 30ms), cart(1, 25ms)]) == """
     === Shape 1: GET /cart/?
     4 requests, median 37.5 ms, slowest 100 ms
     Most own time:
@@ -27,21 +27,9 @@ test "a summary has the durations, the own times and the runs of all the request
     """
 }
 
-// Returns a request that makes three calls in a row of each name, each as long as it says.
-fn page(calls: [(Str, Int)]) -> List<Span> {
-  var spans = List<Span>(), now = 0
-  for (name, length) in calls {
-    for _ in 0..3 {
-      spans.push(sample("{spans.size}", "root", now, now + length, name))
-      now += length
-    }
-  }
-
-  spans + [sample("root", "", 0, now, "page")]
-}
-
 test "the largest own times and savings come first, names break ties, and own times stop at three" {
-  expect summarize([page([("add", 1), ("put", 5), ("get", 5), ("set", 21)])]) == """
+  calls = [("add", 1ms), ("put", 5ms), ("get", 5ms), ("set", 21ms)].flat_map(call => [call; 3])
+  expect summarize([request_of("page", 96ms, calls)]) == """
     === Shape 1: page
     1 request, of 96 ms
     Most own time:
@@ -62,13 +50,13 @@ test "two runs of one kind in a request add up unless they overlap, and count as
   second = [sample("b", "", start, start + 15)]
     + List.filled_by(3, n => sample("b{n}", "b", start + n * 5, start + n * 5 + 5, "get"))
 
-  expect summarize([page([("get", 2)]) + second])
+  expect summarize([request_of("page", 6ms, [("get", 2ms); 3]) + second])
     .ends_with("Batching might save:\n  {saving} ms  up to 3 in a row  in 1 request  get\n")
 }
 
 test "a run that adds nothing to the saving may still be the longest" {
   slow = List.filled_by(3, n => sample("b{n}", "b", n * 20, n * 20 + 20, "get {n}"))
-  expect summarize([cart(4, 60) + [sample("b", "", 0, 60)] + slow])
+  expect summarize([cart(4, 60ms) + [sample("b", "", 0, 60)] + slow])
     .ends_with("Batching might save:\n  40 ms  up to 4 in a row  in 1 request  get ?\n")
 }
 
@@ -144,12 +132,12 @@ test "the savings and their order are those that a slow model finds" (
 }
 
 test "the longest run may be in any request" {
-  expect summarize([cart(3, 100), cart(5, 90), cart(4, 80)])
+  expect summarize([cart(3, 100ms), cart(5, 90ms), cart(4, 80ms)])
     .contains("up to 5 in a row  in 3 requests")
 }
 
 test "the median of an odd number of requests is the middle one" {
-  expect summarize([cart(0, 90), cart(0, 20), cart(0, 10)]).lines()[1]
+  expect summarize([cart(0, 90ms), cart(0, 20ms), cart(0, 10ms)]).lines()[1]
     == "3 requests, median 20 ms, slowest 90 ms"
 }
 

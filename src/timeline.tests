@@ -1,4 +1,4 @@
-fn between(a: Time, b: Time) -> Interval { Interval { start: min(a, b), end: max(a, b) } }
+import ./samples { between }
 
 const hundred = Timeline { extent: Interval { start: 0, end: 100 }, width: 10 }
 

@@ -61,7 +61,7 @@ test "an adopted orphan is marked, and its time counts as its new parent's waiti
     """
 }
 
-fn page_with_a_run(call: Str) -> List<Span> {
+fn request_with_a_run(call: Str) -> List<Span> {
   [
     sample("a", "", 0, 100),
     sample("b", "a", 0, 20, "{call} 7"),
@@ -72,7 +72,7 @@ fn page_with_a_run(call: Str) -> List<Span> {
 }
 
 test "the calls of a run are marked, and the run is explained" {
-  expect draw(page_with_a_run("get")) == """
+  expect draw(request_with_a_run("get")) == """
     Request t: 100 ms, 5 spans
     start  total  own  waiting  timeline      run  operation
         0    100   20       80  |░░░░░░░░██|       work #a
@@ -87,7 +87,7 @@ test "the calls of a run are marked, and the run is explained" {
 
 test "each run is explained under its own mark" {
   puts = List.filled_by(3, n => sample("{n}", "a", 80 + n, 81 + n, "put"))
-  expect draw(page_with_a_run("get") + puts).ends_with("""
+  expect draw(request_with_a_run("get") + puts).ends_with("""
     »1: 3 calls in a row took 70 ms, and one batch might save 40 ms: get ?
     »2: 3 calls in a row took 3 ms, and one batch might save 2 ms: put
 
@@ -101,7 +101,7 @@ test "a child is marked if it starts early or ends late, but not if it ties" {
 }
 
 test "in color, only the calls of a run are yellow" {
-  lines = draw(page_with_a_run("get"), has_color: true).lines().map(line => "{line}")
+  lines = draw(request_with_a_run("get"), has_color: true).lines().map(line => "{line}")
   expect lines.filter(line => line.starts_with("\u{1b}[33m")).map(line => line.last_bytes(6))
     == ["#b\u{1b}[0m", "#d\u{1b}[0m", "#e\u{1b}[0m"]
 }
@@ -120,7 +120,7 @@ test "times are counted from the request's start, which needs no decimal places 
 test "a name can't add a row or control the terminal" {
   drawn = draw([Span { ..sample("a\n", "", 0, 1, "x\n\u{1b}[2J"), trace: "\u{1b}\n" }])
   expect drawn.lines().size == 3 and not drawn.contains("\u{1b}")
-  expect not draw(page_with_a_run("\u{1b}")).contains("\u{1b}")
+  expect not draw(request_with_a_run("\u{1b}")).contains("\u{1b}")
 }
 
 test "indenting stops in a very deep tree" {
