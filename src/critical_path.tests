@@ -1,4 +1,4 @@
-import ./samples { Sketch, Tick, distinct_spans, sample }
+import ./samples { RequestSketch, Tick, sample }
 import ./span { Span }
 
 // Writes each row on the path with its path time in milliseconds, in the waterfall's order.
@@ -46,7 +46,7 @@ test "an adopted orphan counts as a child" {
   expect path_of([sample("a", "", 0, 100), sample("o", "x", 20, 50)]) == "a=70 o=30"
 }
 
-// Follows the ticket's words, searching all of the children again for each one that it takes.
+// Follows README.md's rule for the path, and searches all of the children again for each one taken.
 fn model_path(tree: Tree, node: Size, from: Int, to: Int) -> List<(Size, Int, Int, Int)> {
   var rows = List<(Size, Int, Int, Int)>(), point = to, rest = to - from
   loop {
@@ -78,11 +78,10 @@ fn connected(drawn: [(u8, Tick, Tick)]) -> List<Span> {
 }
 
 test "the path is the one that a slow model finds, and its times add up to the page time" (
-  first: Sketch,
-  others: List<Sketch>,
+  request: RequestSketch,
   drawn: List<(u8, Tick, Tick)>,
 ) {
-  tree = Tree(each(distinct_spans([first] + others), connected(drawn)))
+  tree = Tree(each(request.spans(), connected(drawn)))
   top = tree.forest.order[0]
   time = tree.time(top)
   steps = critical_path(tree)

@@ -1,6 +1,6 @@
 import ./interval { Interval }
 import ./runs { find_runs }
-import ./samples { Sketch, Tick, distinct_spans, request_of, sample }
+import ./samples { Brief, GroupSketch, Tick, request_of, sample }
 import ./span { Span }
 
 fn summarize(requests: [List<Span>], min_run: MinRun = 3) -> Text {
@@ -103,10 +103,9 @@ fn model_cells(total: Int, whole: Int, requests: Int) -> Text {
 }
 
 test "the path's list and the line on lost parents are those that a slow model finds" (
-  first: Sketch,
-  others: List<List<Sketch>>,
+  group: GroupSketch,
 ) {
-  requests = ([List<Sketch>()] + others).map(drawn => distinct_spans([first] + drawn))
+  requests = group.requests()
   trees = requests.map(spans => Tree(spans)).sorted_by(tree => -tree.page_time())
   tenth = (trees.size + 9) / 10
   all = model_totals(trees)
@@ -161,7 +160,6 @@ test "a run that only faster requests waited for saves the slowest nothing" {
 }
 
 // Similar calls that are made back to back, below the root or an earlier call.
-type Brief = Int where 0 <= it <= 3
 data Burst { parent: u8, is_get: Bool, start: Tick, lengths: [Brief; 3], is_wide: Bool }
 type Bursts = List<Burst> where it.size <= 6
 

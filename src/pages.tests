@@ -1,4 +1,4 @@
-import ./samples { Sketch, distinct_spans, in_request, request_of, sample, span_of }
+import ./samples { RequestSketch, in_request, request_of, sample, span_of }
 import ./span { Span }
 
 // Returns each page's traces. A request's trace is its position.
@@ -48,10 +48,8 @@ test "ties between pages go by service and then name, and not by their labels or
   ]) == ["3", "2", "1", "0"]
 }
 
-test "the pages and their order are those that a slow model finds" (
-  drawn: List<(Sketch, List<Sketch>)>,
-) {
-  requests = drawn.map(((first, others)) => distinct_spans([first] + others))
+test "the pages and their order are those that a slow model finds" (drawn: List<RequestSketch>) {
+  requests = drawn.map(request => request.spans())
   var pages = Map<(Text, Text, Bool), List<(Int, Text)>>()
   for at, spans in requests {
     tree = Tree(spans)

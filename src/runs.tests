@@ -1,4 +1,4 @@
-import ./samples { Tick, sample }
+import ./samples { Brief, Tick, sample }
 import ./span { Span }
 
 // Returns each run's ids, for calls below one root. A call's id is its position, and ends its name.
@@ -61,8 +61,6 @@ test "an adopted orphan can complete a run" {
   spans = [sample("a", "", 0, 9), sample("b", "a", 0, 1, "get"), sample("c", "x", 2, 3, "get")]
   expect find_runs(Tree(spans), 2).map(run => run.calls.map(call => call.node)) == [[1, 2]]
 }
-
-type Brief = Int where 0 <= it <= 2
 
 test "the runs are those that a slow model finds" (drawn: List<(Bool, Tick, Brief)>) {
   calls = drawn.map(((is_get, start, length)) => {

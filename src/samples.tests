@@ -47,6 +47,7 @@ pub fn request_of(name: Str, length: Duration, calls: [(Str, Duration)] = []) ->
 // Generated spans have few ids and times, so that they often repeat, tie, loop or lose a parent.
 pub type Letter = a | b | c | d | e | f | g | h
 pub type Tick = Int where 0 <= it <= 12
+pub type Brief = Int where 0 <= it <= 3  // The length of a short call.
 
 pub data Sketch {
   id: Letter,
@@ -75,6 +76,20 @@ pub fn Sketch.span(self) -> Span {
 // Returns the last span with each id.
 pub fn distinct_spans(sketches: [Sketch]) -> List<Span> {
   Map.of(sketches, sketch => (sketch.id, sketch.span())).values()
+}
+
+// A generated request, which has at least one span.
+pub data RequestSketch { first: Sketch, others: List<Sketch> }
+
+pub fn RequestSketch.sketches(self) -> List<Sketch> { [@first] + @others }
+
+pub fn RequestSketch.spans(self) -> List<Span> { distinct_spans(@sketches()) }
+
+// The generated requests of one summary. One is just the first span, and the rest add others to it.
+pub data GroupSketch { first: Sketch, others: List<List<Sketch>> }
+
+pub fn GroupSketch.requests(self) -> List<List<Span>> {
+  ([List<Sketch>()] + @others).map(others => RequestSketch { first: @first, others }.spans())
 }
 
 // An id for each letter. The first three are all zeros, and the rest only look like zero.

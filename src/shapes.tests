@@ -1,4 +1,4 @@
-import ./samples { Sketch, distinct_spans, in_request, request_of, sample, span_of }
+import ./samples { RequestSketch, in_request, request_of, sample, span_of }
 import ./span { Span }
 
 // Returns each group's traces. A request's trace is its position.
@@ -60,9 +60,9 @@ fn spelled(tree: Tree, above: Size?) -> Text {
 }
 
 test "two requests share a group exactly when their shapes are spelled alike" (
-  drawn: List<(Sketch, List<Sketch>)>,
+  drawn: List<RequestSketch>,
 ) {
-  requests = drawn.map(((first, others)) => distinct_spans([first] + others))
+  requests = drawn.map(request => request.spans())
   shapes = requests.map(spans => spelled(Tree(spans), none))
   expected = List.filled_by(requests.size, at => at).group_by(at => shapes[at]).values()
   found = groups_of(requests).map(group => group.words().filter_map(word => word.to_int()).sorted())

@@ -1,6 +1,6 @@
 import ./interval { Interval }
 import ./runs { find_runs }
-import ./samples { Sketch, Tick, distinct_spans, request_of, sample }
+import ./samples { Brief, GroupSketch, Tick, request_of, sample }
 import ./span { Span }
 
 fn summarize(requests: [List<Span>]) -> Text {
@@ -61,7 +61,6 @@ test "a run that adds nothing to the saving may still be the longest" {
 }
 
 // A root that makes three similar calls in a row, with a pause before the last.
-type Brief = Int where 0 <= it <= 3
 data Worker { is_get: Bool, start: Tick, lengths: [Brief; 3], pause: Brief }
 type Workers = List<Worker> where 1 <= it.size <= 8
 
@@ -147,10 +146,9 @@ test "a shape is named after the first root of its slowest request, and not an e
 }
 
 test "each line of own time is the total for its kind, and none that's left out is larger" (
-  first: Sketch,
-  others: List<List<Sketch>>,
+  group: GroupSketch,
 ) {
-  trees = ([List<Sketch>()] + others).map(drawn => Tree(distinct_spans([first] + drawn)))
+  trees = group.requests().map(spans => Tree(spans))
   var totals = Map<Text, Int>()
   for tree in trees {
     for node, span in tree.lineage.spans {
@@ -174,10 +172,9 @@ test "each line of own time is the total for its kind, and none that's left out 
 }
 
 test "a summary mentions lost parents exactly when there's a placeholder, with the time they cover" (
-  first: Sketch,
-  others: List<List<Sketch>>,
+  group: GroupSketch,
 ) {
-  requests = ([List<Sketch>()] + others).map(drawn => distinct_spans([first] + drawn))
+  requests = group.requests()
   var has_placeholder = false, covered = 0
   for spans in requests {
     tree = Tree(spans)

@@ -1,7 +1,5 @@
 import random
-import ./samples {
-  Letter, Service, Sketch, Tick, callers_of, distinct_spans, is_zero_id, sample, span_of,
-}
+import ./samples { Letter, RequestSketch, Service, Tick, callers_of, is_zero_id, sample, span_of }
 
 // Writes a tree as in "a(b c) ?x(d)", where ?x is the placeholder for x.
 fn outline(spans: [Span]) -> Text {
@@ -72,8 +70,8 @@ test "own time leaves out children, but not grandchildren that outlast them" {
   expect tree.extent().length() == 120_000
 }
 
-test "the order of the spans doesn't matter" (first: Sketch, others: List<Sketch>, seed: u64) {
-  var spans = distinct_spans([first] + others), rng = random.new(seed)
+test "the order of the spans doesn't matter" (request: RequestSketch, seed: u64) {
+  var spans = request.spans(), rng = random.new(seed)
   in_order = outline(spans)
   rng.shuffle(edit spans)
   expect outline(spans) == in_order
@@ -156,10 +154,9 @@ fn parents_in(tree: Tree) -> Map<Text, Text> {
   parents
 }
 
-test "every span gets the parent that a slow model gives it" (first: Sketch, others: List<Sketch>) {
-  sketches = [first] + others
-  zero_like = Map.of(sketches, sketch => (sketch.id, sketch.zero_like_span())).values()
-  spans = each(distinct_spans(sketches), zero_like)
+test "every span gets the parent that a slow model gives it" (request: RequestSketch) {
+  zero_like = Map.of(request.sketches(), sketch => (sketch.id, sketch.zero_like_span())).values()
+  spans = each(request.spans(), zero_like)
   expect parents_in(Tree(spans)) == model_parents(spans)
 }
 

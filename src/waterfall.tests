@@ -1,6 +1,6 @@
 import ./interval { Interval }
 import ./runs { find_runs }
-import ./samples { Sketch, distinct_spans, sample, span_of }
+import ./samples { RequestSketch, Sketch, distinct_spans, sample, span_of }
 
 fn draw(spans: [Span], has_color: Bool = false) -> Text {
   tree = Tree(spans)
@@ -129,8 +129,8 @@ test "indenting stops in a very deep tree" {
   expect draw(chain).contains("└─ work #41\n") and draw(chain).contains("└─ (depth 42) work #42\n")
 }
 
-test "each span has exactly one row" (first: Sketch, others: List<Sketch>) {
-  spans = distinct_spans([first] + others)
+test "each span has exactly one row" (request: RequestSketch) {
+  spans = request.spans()
   drawn = draw(spans)
   for span in spans { expect drawn.count("{span.name} #{span.id}") == 1 }
 }
@@ -148,10 +148,9 @@ fn read_row(line: Str) -> Row {
   Row { id: rest[rest.find_or_end('#') + 1..].first_bytes(1), depth: indent / 3, times, mark }
 }
 
-test "the rows read back as the tree, with each span's times and run" (
-  first: Sketch,
-  others: List<Sketch>,
-) {
+test "the rows read back as the tree, with each span's times and run" (request: RequestSketch) {
+  RequestSketch { first, others } = request
+
   // With fewer parents to choose from, there are often runs.
   crowded = others.map(sketch => Sketch { ..sketch, parent: first.id, to: sketch.from })
   tree = Tree(distinct_spans(each(others, crowded) + [first]))
@@ -179,10 +178,9 @@ test "the rows read back as the tree, with each span's times and run" (
 }
 
 test "the path column reads back as the path, adds up to the page time, and changes nothing else" (
-  first: Sketch,
-  others: List<Sketch>,
+  request: RequestSketch,
 ) {
-  tree = Tree(distinct_spans([first] + others))
+  tree = Tree(request.spans())
   runs = find_runs(tree, 2)
   plain = waterfall(tree, runs, Style { width: 10 })
   lines = waterfall(tree, runs, Style { width: 10 }, shows_path: true).lines()
