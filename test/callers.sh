@@ -2,6 +2,7 @@
 # Runs $PROGRAM with --caller on a request of 100,000 spans, in each of the hardest arrangements and
 # in both reports. Half of the spans are orphans, and all of those have to get the right note.
 set -eu
+. "$(dirname "$0")/print_spans.sh"
 count=50000
 
 # A run needs under a second of processor time, unless its work grows faster than its input.
@@ -9,30 +10,27 @@ ulimit -t 8
 
 # Takes a layout, and how many pairs of services there are. The service cartN calls dbN.
 generate() {
-  awk -v layout="$1" -v pairs="$2" -v count=$count '
-    function span(service, id, parent, start, end) {
-      printf "{\"trace\":\"t\",\"id\":\"%s\",\"parent\":\"%s\",", id, parent
-      printf "\"service\":\"%s\",\"name\":\"get\",\"start\":%d,\"end\":%d}\n", service, start, end
-    }
+  print_spans '
     BEGIN {
-      span("web", "root", "", 0, 3 * count)
+      span("root", "", 0, 3 * count, "get", "web")
       for (n = 0; n < count; n++) {
         cart = "cart" n % pairs
-        if (layout == "apart") span(cart, "s" n, "root", count + n, count + n + 1)
-        if (layout == "equal") span(cart, "s" n, "root", count, 2 * count)
-        if (layout == "staggered") span(cart, "s" n, "root", n, 2 * count + n)
-        if (layout == "deep") span(cart, "s" n, n ? "s" (n - 1) : "root", n, 3 * count - n)
+        if (layout == "apart") span("s" n, "root", count + n, count + n + 1, "get", cart)
+        if (layout == "equal") span("s" n, "root", count, 2 * count, "get", cart)
+        if (layout == "staggered") span("s" n, "root", n, 2 * count + n, "get", cart)
+        if (layout == "deep") span("s" n, n ? "s" (n - 1) : "root", n, 3 * count - n, "get", cart)
 
         # Just the shortest span is of the caller.
-        if (layout == "hidden") span(n < count - 1 ? "web" : cart, "s" n, "root", n, 3 * count - n)
+        service = n < count - 1 ? "web" : cart
+        if (layout == "hidden") span("s" n, "root", n, 3 * count - n, "get", service)
 
         # Every span of the caller is below the one lost parent.
-        if (layout == "related") span(cart, "s" n, "orphan" n, n, 3 * count - n)
+        if (layout == "related") span("s" n, "orphan" n, n, 3 * count - n, "get", cart)
 
         lost = layout == "related" ? "lost" : "lost" n
-        span("db" n % pairs, "orphan" n, lost, count + n, count + n + 1)
+        span("orphan" n, lost, count + n, count + n + 1, "get", "db" n % pairs)
       }
-    }'
+    }' -v layout="$1" -v pairs="$2" -v count=$count
 }
 
 # Takes a layout, a number of pairs, a note and how many rows have to have it.

@@ -2,6 +2,7 @@
 # Runs $PROGRAM on a request with 100,000 runs, each below a placeholder of its own, for several
 # ways that they can overlap. Checks the saving, and the time that lost parents cover.
 set -eu
+. "$(dirname "$0")/print_spans.sh"
 count=100000
 
 # A check needs under a second of processor time, unless its work grows faster than its input.
@@ -10,11 +11,7 @@ ulimit -t 8
 # A run is two calls, and batching them saves the shorter. Two roots enclose everything, so that no
 # orphan is adopted.
 generate() {
-  awk -v times="$1" -v count=$count '
-    function span(id, parent, start, end) {
-      printf "{\"trace\":\"t\",\"id\":\"%s\",\"parent\":\"%s\",", id, parent
-      printf "\"name\":\"get\",\"start\":%d,\"end\":%d}\n", start, end
-    }
+  print_spans '
     function run(n, start, end) {
       span("a" n, "lost" n, start, (start + end) / 2)
       span("b" n, "lost" n, (start + end) / 2, end)
@@ -29,7 +26,7 @@ generate() {
         if (times == "nested") run(n, n, 2 * count - n)
         if (times == "staggered") run(n, n, n + count / 2)
       }
-    }'
+    }' -v times="$1" -v count=$count
 }
 
 # Takes a pattern of times, the saving and the time that's covered.

@@ -2,38 +2,35 @@
 # Runs $PROGRAM --by page on about 100,000 spans in each of the hardest arrangements. Checks that the
 # path column adds up to the page times, and that the summary has the right figures.
 set -eu
+. "$(dirname "$0")/print_spans.sh"
 count=100000
 
 # A run needs under a second of processor time, unless its work grows faster than its input.
 ulimit -t 8
 
 generate() {
-  awk -v layout="$1" -v count=$count '
-    function span(trace, id, parent, name, start, end) {
-      printf "{\"trace\":\"%s\",\"id\":\"s%d\",\"parent\":\"%s\",", trace, id, parent
-      printf "\"name\":\"%s\",\"start\":%d,\"end\":%d}\n", name, start, end
-    }
+  print_spans '
     BEGIN {
-      span(0, 0, "", "page", 0, 2 * count)
+      span("s0", "", 0, 2 * count, "page")
       for (n = 1; n < count; n++) {
-        if (layout == "wide") span(0, n, "s0", "get", n, n + 1)
-        if (layout == "kinds") span(0, n, "s0", "get" n, n, n + 1)
-        if (layout == "staggered") span(0, n, "s0", "get", n, count + n)
-        if (layout == "deep") span(0, n, "s" (n - 1), "get", n, 2 * count - n)
-        if (layout == "outliving") span(0, n, "s" (n - 1), "get", n, 2 * count + n)
-        if (layout == "orphans") span(0, n, "lost" n, "get", n, n + 1)
-        if (layout == "pages") span(n, n, "", n % 2 ? "idle" : "page" n, 0, n % 2 ? 0 : 1)
+        if (layout == "wide") span("s" n, "s0", n, n + 1)
+        if (layout == "kinds") span("s" n, "s0", n, n + 1, "get" n)
+        if (layout == "staggered") span("s" n, "s0", n, count + n)
+        if (layout == "deep") span("s" n, "s" (n - 1), n, 2 * count - n)
+        if (layout == "outliving") span("s" n, "s" (n - 1), n, 2 * count + n)
+        if (layout == "orphans") span("s" n, "lost" n, n, n + 1)
+        if (layout == "pages") span("s" n, "", 0, n % 2 ? 0 : 1, n % 2 ? "idle" : "page" n, "", n)
 
         # Each level is a run of three calls, and the next level is below the middle one.
         if (layout == "nested-runs") {
           level = int((n + 2) / 3)
           parent = "s" (level == 1 ? 0 : 3 * level - 4)
-          if (n % 3 == 1) span(0, n, parent, "get", level - 1, level)
-          if (n % 3 == 2) span(0, n, parent, "get", level, 2 * count - level)
-          if (n % 3 == 0) span(0, n, parent, "get", 2 * count - level, 2 * count - level + 1)
+          if (n % 3 == 1) span("s" n, parent, level - 1, level)
+          if (n % 3 == 2) span("s" n, parent, level, 2 * count - level)
+          if (n % 3 == 0) span("s" n, parent, 2 * count - level, 2 * count - level + 1)
         }
       }
-    }'
+    }' -v layout="$1" -v count=$count
 }
 
 # Takes a layout, the sum of its page times, and a text that its report has to contain.

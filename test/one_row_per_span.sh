@@ -2,28 +2,27 @@
 # Runs $PROGRAM on 100,000 spans in each of the hardest arrangements, and checks that every span has
 # exactly one row.
 set -eu
+. "$(dirname "$0")/print_spans.sh"
 count=100000
 
 # A run needs about half a second of processor time, unless its work grows faster than its input.
 ulimit -t 8
 
 generate() {
-  awk -v layout="$1" -v count=$count '
-    function span(trace, id, parent, start, end) {
-      printf "{\"trace\":\"%s\",\"id\":\"s%d\",\"parent\":\"%s\",", trace, id, parent
-      printf "\"name\":\"get %d\",\"start\":%d,\"end\":%d}\n", id, start, end
-    }
+  print_spans '
     BEGIN {
-      span(0, 0, "", 0, 2 * count)
+      span("s0", "", 0, 2 * count, "get 0")
       for (n = 1; n < count; n++) {
-        if (layout == "requests") span(int(n / 20), n, n % 20 ? "s" (n - n % 20) : "", n, n + 1)
-        if (layout == "wide") span(0, n, "s0", n, n + 1)
-        if (layout == "deep") span(0, n, "s" (n - 1), n, 2 * count - n)
-        if (layout == "loop") span(0, n, "s" (n % (count - 1) + 1), n, n + 1)
-        if (layout == "orphans") span(0, n, "lost" n, n, n + 1)
-        if (layout == "fan-out") span(0, n, "lost", 1, 1 + n)
+        name = "get " n
+        root = n % 20 ? "s" (n - n % 20) : ""
+        if (layout == "requests") span("s" n, root, n, n + 1, name, "", int(n / 20))
+        if (layout == "wide") span("s" n, "s0", n, n + 1, name)
+        if (layout == "deep") span("s" n, "s" (n - 1), n, 2 * count - n, name)
+        if (layout == "loop") span("s" n, "s" (n % (count - 1) + 1), n, n + 1, name)
+        if (layout == "orphans") span("s" n, "lost" n, n, n + 1, name)
+        if (layout == "fan-out") span("s" n, "lost", 1, 1 + n, name)
       }
-    }'
+    }' -v layout="$1" -v count=$count
 }
 
 # Takes a layout, and a text that its report has to contain.

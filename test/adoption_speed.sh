@@ -3,17 +3,14 @@
 # Each request has a crowd of spans, with one pattern of times and one of parents. A second root
 # comes after it, and has as many orphans to adopt, each of which has to search past the crowd.
 set -eu
+. "$(dirname "$0")/print_spans.sh"
 count=60000
 
 # A run needs under a second of processor time. Comparing each span with each takes 15 or more.
 ulimit -t 8
 
 generate() {
-  awk -v times="$1" -v parents="$2" -v count=$count '
-    function span(id, parent, start, end) {
-      printf "{\"trace\":\"t\",\"id\":\"%s\",\"parent\":\"%s\",", id, parent
-      printf "\"name\":\"get\",\"start\":%d,\"end\":%d}\n", start, end
-    }
+  print_spans '
     BEGIN {
       span("s0", "", 0, 2 * count + 1)
       span("second", "", 3 * count, 5 * count)
@@ -30,7 +27,7 @@ generate() {
 
         span("orphan" n, "gone" n, 3 * count + n, 3 * count + n + 1)
       }
-    }'
+    }' -v times="$1" -v parents="$2" -v count=$count
 }
 
 status=0
