@@ -4,9 +4,9 @@ import unicode
 import ./critical_path { Step, critical_path, runs_on_path }
 import ./interval { as_milliseconds }
 import ./kind { Kind }
-import ./pages { page_of, row_kind, total_page_time }
+import ./pages { page_of, total_page_time }
 import ./runs { MinRun, Run }
-import ./summary { durations, percentage, tally_runs }
+import ./shape_summary { durations, percentage, tally_runs }
 import ./tree { Tree }
 
 // The trees are in order of page time, longest first, and `runs` has the runs in each.
@@ -82,6 +82,11 @@ fn path_times(trees: [Tree], paths: [List<Step>]) -> Text {
     "Critical path, mean of all and of the slowest {slow_count.with_commas()}:\n"
       + unicode.format_table(rows, [:left, :right, :right, :right, :right])
   }
+}
+
+// A page's summary names placeholders too, so here they have a kind.
+fn row_kind(tree: Tree, node: Size) -> Kind {
+  tree.kind(node) else Kind { service: "", pattern: "(lost parent)" }
 }
 
 // Returns the kinds that have path time, with those under 1% of both wholes added up at the end.

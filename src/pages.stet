@@ -3,11 +3,6 @@ import ./groups { Group, group_by_keys, is_partition }
 import ./kind { Kind }
 import ./tree { Tree }
 
-// A page's summary names placeholders too, so here they have a kind.
-pub fn row_kind(tree: Tree, node: Size) -> Kind {
-  tree.kind(node) else Kind { service: "", pattern: "(lost parent)" }
-}
-
 // If a request's entry is a placeholder, its page has the kind of that one's first child. The real
 // root may have been lost, so that isn't the page of an entry of the same kind.
 pub data Page { kind: Kind, is_below_lost_parent: Bool }

@@ -6,7 +6,7 @@ import ./page_summary { page_summary }
 import ./pages { group_by_page }
 import ./runs { MinRun, find_runs }
 import ./shapes { group_by_shape }
-import ./summary { summary }
+import ./shape_summary { shape_summary }
 import ./timeline { Fill }
 import ./tree { Tree }
 import ./waterfall as waterfalls { Style, waterfall }
@@ -74,7 +74,7 @@ pub fn write_report<E>(collection: Collection, settings: Settings, add: fn([u8])
 
     runs = group.trees.map(tree => find_runs(tree, settings.min_run))
     overview = match settings.grouping {
-      :shape => summary(at + 1, group.trees, runs)
+      :shape => shape_summary(at + 1, group.trees, runs)
       :page => page_summary(at + 1, group.trees, runs, settings.min_run)
     }
 

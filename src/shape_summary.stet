@@ -10,7 +10,7 @@ import ./tree { Tree }
 const listed_operations = 3
 
 // The trees are slowest first, and `runs` has the runs in each.
-pub fn summary(number: Int, trees: [Tree], runs: [List<Run>]) -> Text {
+pub fn shape_summary(number: Int, trees: [Tree], runs: [List<Run>]) -> Text {
   require trees.size > 0, runs.size == trees.size
 
   lengths = trees.map(tree => tree.extent().length())

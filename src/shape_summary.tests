@@ -5,7 +5,7 @@ import ./span { Span }
 
 fn summarize(requests: [List<Span>]) -> Text {
   trees = requests.map(spans => Tree(spans))
-  summary(1, trees, trees.map(tree => find_runs(tree, 3)))
+  shape_summary(1, trees, trees.map(tree => find_runs(tree, 3)))
 }
 
 // Returns a request that makes a query of 10 ms for each item.
