@@ -1,12 +1,13 @@
 // Says what the requests of one page waited for.
 import printf
-import unicode
 import ./critical_path { Step, critical_path, runs_on_path }
 import ./interval { as_milliseconds }
 import ./kind { Kind }
 import ./pages { page_of, total_page_time }
 import ./runs { MinRun, Run }
-import ./shape_summary { durations, percentage, tally_runs }
+import ./summary_parts {
+  ListRow, durations, list_under, percentage, rank_kinds, savings_list, tally_runs,
+}
 import ./tree { Tree }
 
 // The trees are in order of page time, longest first, and `runs` has the runs in each.
@@ -19,7 +20,7 @@ pub fn page_summary(number: Int, trees: [Tree], runs: [List<Run>], min_run: MinR
   "=== Page {number}: {title}\n{durations(trees.map(tree => tree.page_time()))}\n"
     + lost_parents(trees)
     + path_times(trees, paths)
-    + repeated_calls(waited_for)
+    + path_savings(waited_for)
 }
 
 // Each list has means over all of the requests, and over this many of the slowest.
@@ -63,25 +64,17 @@ fn path_times(trees: [Tree], paths: [List<Step>]) -> Text {
   }
 
   whole = Totals { all: total_page_time(trees), slowest: total_page_time(trees[..slow_count]) }
-  rows = listed_kinds(totals, whole).map(((label, total)) => {
-    row: List<Text> = [
-      "",
+  rows = listed_kinds(totals, whole).map(((label, total)) => ListRow {
+    figures: [
       mean(total.all, trees.size),
       percentage(total.all, whole.all),
       mean(total.slowest, slow_count),
       percentage(total.slowest, whole.slowest),
-      label,
-    ]
-
-    row
+    ],
+    words: [label],
   })
 
-  if rows.is_empty() {
-    ""
-  } else {
-    "Critical path, mean of all and of the slowest {slow_count.with_commas()}:\n"
-      + unicode.format_table(rows, [:left, :right, :right, :right, :right])
-  }
+  list_under("Critical path, mean of all and of the slowest {slow_count.with_commas()}", rows)
 }
 
 // A page's summary names placeholders too, so here they have a kind.
@@ -90,18 +83,15 @@ fn row_kind(tree: Tree, node: Size) -> Kind {
 }
 
 // Returns the kinds that have path time, with those under 1% of both wholes added up at the end.
-fn listed_kinds(totals: Map<Kind, Totals>, whole: Totals) -> List<(Text, Totals)> {
-  ranked = totals.entry_list()
-    .filter(entry => entry.value.all > 0)
-    .sorted_by(entry => (-entry.value.all, entry.key))
+fn listed_kinds(take totals: Map<Kind, Totals>, whole: Totals) -> List<(Text, Totals)> {
+  totals.retain((_, total) => total.all > 0)
   var listed = List<(Text, Totals)>(), others = Totals {}
-  for entry in ranked {
-    total = entry.value
+  for (kind, total) in rank_kinds(totals, total => total.all) {
     if 100 * total.all < whole.all and 100 * total.slowest < whole.slowest {
       others.all += total.all
       others.slowest += total.slowest
     } else {
-      listed.push((entry.key.label(), total))
+      listed.push((kind.label(), total))
     }
   }
 
@@ -110,18 +100,10 @@ fn listed_kinds(totals: Map<Kind, Totals>, whole: Totals) -> List<(Text, Totals)
 }
 
 // `runs` has the runs that each request waited for, starting with the slowest request's.
-fn repeated_calls(runs: [List<Run>]) -> Text {
+fn path_savings(runs: [List<Run>]) -> Text {
   slow_count = slowest_tenth(runs.size)
-  slowest = Map.of_pairs(tally_runs(runs[..slow_count]))
-  rows = tally_runs(runs).map(((kind, tally)) => {
-    slow_saving = slowest.get(kind)?.saving else 0
-    savings: List<Text> = ["", mean(tally.saving, runs.size), mean(slow_saving, slow_count)]
-    savings + tally.cells(kind)
+  slowest = tally_runs(runs[..slow_count])
+  savings_list("Batching on the path might save", runs, (kind, saving) => {
+    [mean(saving, runs.size), mean(slowest.get(kind)?.saving else 0, slow_count)]
   })
-
-  if rows.is_empty() {
-    ""
-  } else {
-    "Batching on the path might save:\n" + unicode.format_table(rows, [:left, :right, :right])
-  }
 }
