@@ -30,9 +30,7 @@ fn pattern_of(name: Str) -> Text {
   var pattern = "", at = 0
   while at < name.size {
     if (string_size(name[..at], name[at..]) else value_size(name[at..])) is some(size) {
-      // A "?" doesn't join a value directly before it, or /items/42?a would look like /items/?a.
-      is_apart = name[at] == '?' and pattern.ends_with("?")
-      if is_apart { pattern.push('?') } else { add_value(edit pattern) }
+      add_value(edit pattern, name[at..at + size])
       at += size
     } else {
       (symbol, size) = name.bytes.decode_char(at) else panic("a name is read by whole characters")
@@ -45,18 +43,31 @@ fn pattern_of(name: Str) -> Text {
   pattern
 }
 
-fn add_value(edit pattern: Text) {
-  // A point or a sign is part of the value, unless it follows a word as in "item-7". This is also
-  // what joins the parts of 1.5e-7.
+// Adds a "?" for the value, unless it joins the value before it. Two values join if there's nothing
+// between them, or only a point, a sign or a comma.
+fn add_value(edit pattern: Text, value: Str) {
+  // The exception is a written "?" directly after a value, or /items/42?a would look like
+  // /items/?a.
+  if value == "?" and pattern.ends_with("?") { return pattern.push('?') }
+
+  drop_point_and_sign(edit pattern)
+  drop_comma_after_value(edit pattern)
+  if not pattern.ends_with("?") { pattern.push('?') }
+}
+
+// A point or a sign is part of the value that comes next, unless it follows a word as in "item-7".
+// This is also what joins the parts of 1.5e-7.
+fn drop_point_and_sign(edit pattern: Text) {
   for symbol in [".", "-", "+"] {
     if pattern.strip_suffix(symbol) is some(rest) and not ends_in_word(rest) { _ = pattern.pop() }
   }
+}
 
+// Any spaces around the comma go too.
+fn drop_comma_after_value(edit pattern: Text) {
   if pattern.trim_end().strip_suffix(",") is some(list) and list.trim_end().ends_with("?") {
     pattern.truncate(list.trim_end().size)
   }
-
-  if not pattern.ends_with("?") { pattern.push('?') }
 }
 
 // Returns the size of the quoted string that the text starts with, if it starts with one. A doubled
@@ -68,13 +79,18 @@ fn string_size(before: Str, text: Str) -> Int? {
 
   var end = prefix + 1
   loop {
-    end += (try text[end..].find('\'')) + 1
+    quote = end + (try text[end..].find('\''))
+    end = quote + 1
     if not starts_with_letter_or_digit(text[end..]) { return end }
 
     // The quote runs into a word. If it's where a string would start, as in `= 'x`, the first quote
     // was a stray. To end here would hide all that's between them, and make other calls similar.
-    if leads_to_a_string.has(text[end - 2]) { return none }
-    if text[end - 2] != '\\' { return end }
+    before_quote = text[quote - 1]
+    if leads_to_a_string.has(before_quote) { return none }
+
+    // The string goes on past an escaped quote, as in 'O\'Neil'.
+    is_escaped = before_quote == '\\'
+    if not is_escaped { return end }
   }
 }
 
@@ -117,17 +133,21 @@ fn word_size(text: Str) -> Int {
   size
 }
 
-fn starts_with_letter_or_digit(text: Str) -> Bool {
-  text.bytes.decode_char(0) is some((first, _))
-    and (unicode.is_letter(first) or unicode.is_digit(first))
-}
-
 fn ends_in_word(text: Str) -> Bool {
   var rest = text
   rest.next_back() is some(last) and is_in_word(last)
 }
 
+// Digits inside a word aren't a value, so a word has to take in all that a script writes within
+// one. That's more than letters and digits, since a combining accent or a vowel sign is neither.
 fn is_in_word(symbol: Char) -> Bool {
   if Int(symbol) < 128 { return u8(Int(symbol)).is_letter() or symbol.is_digit() }
   not (symbol.is_space() or unicode.is_punctuation_or_symbol(symbol))
+}
+
+// This is stricter than `is_in_word`, because it judges what begins after a quote. A mark or a sign
+// such as ² can carry a word on, but doesn't begin one, so a quote before it just ends its string.
+fn starts_with_letter_or_digit(text: Str) -> Bool {
+  text.bytes.decode_char(0) is some((first, _))
+    and (unicode.is_letter(first) or unicode.is_digit(first))
 }

@@ -47,6 +47,12 @@ test "what's between two strings isn't taken for a string" {
 
 test "a string needs no space after it" { expect pattern_of("a='5%'AND b='%x'") == "a=?AND b=?" }
 
+test "a combining accent or a ² carries a word on, but doesn't begin one after a quote" {
+  symbol = each("\u{301}", "²")
+  expect pattern_of("a{symbol}5") == "a{symbol}5"
+  expect pattern_of(`'a\'` + "{symbol} b'") == "?{symbol} b'"
+}
+
 table Piece | written: Str {
   letter    | "n"
   digit     | "5"
