@@ -12,41 +12,75 @@ import ./tree { Tree }
 // Deeper rows give their depth as a number, or the output would grow with the depth squared.
 const max_indent = 40
 
-const time_headings: List<Text> = ["start", "total", "own", "waiting"]
-const other_headings: List<Text> = ["timeline", "run", "operation"]
+// The columns, from left to right. Each one's name is its heading.
+table Column | align: unicode.Align {
+  start      | :right
+  total      | :right
+  own        | :right
+  waiting    | :right
+  path       | :right
+  timeline   | :left
+  run        | :left
+  operation  | :left
+}
 
 pub data Style { width: Width, has_color: Bool = false }
 
 pub fn waterfall(tree: Tree, runs: [Run], style: Style, shows_path: Bool = false) -> Text {
-  timeline = Timeline { extent: tree.extent(), width: style.width }
-  places = places_needed(tree)
+  columns = Column.all.filter(column => column != :path or shows_path)
   marks = run_marks(runs)
-  path = if shows_path { path_cells(tree, places) } else { Map<Size, Text>() }
-  right_aligned = if shows_path { time_headings + ["path"] } else { time_headings }
-  var rows: List<List<Text>> = [right_aligned + other_headings], branches = Branches {}
-  for node in tree.forest.order {
-    var cells = timing_cells(tree, node, timeline, places)
-    if shows_path { cells.insert(time_headings.size, path.get(node) else "") }
-    operation = branches.next(tree, node) + describe(tree, node)
-    rows.push(cells + [marks.get(node) else "", operation])
-  }
+  rows = table_rows(tree, columns, marks, style.width)
+  table = unicode.format_table(rows, columns.map(column => column.align))
 
-  table = unicode.format_table(rows, right_aligned.map(_ => unicode.Align.right))
-  lines = table.lines()
-  var text = "{title(tree)}\n{lines[0]}\n"
-  for row, node in tree.forest.order {
-    line = lines[row + 1]
-    text.add(if style.has_color and marks.has(node) { "{in_yellow(line)}\n" } else { "{line}\n" })
-  }
-
-  for at, run in runs { text.add("{run_mark(at)}: {describe_run(run)}\n") }
-  text
+  shown = if style.has_color { with_runs_in_yellow(table, tree, marks) } else { table }
+  "{title(tree)}\n{shown}{list_runs(runs)}"
 }
 
 fn title(tree: Tree) -> Text {
   trace = printf.replace_control_chars(tree.trace())
   spans = tree.lineage.spans.size.with_noun("span", "spans")
   "Request {trace}: {as_milliseconds(tree.extent().length())} ms, {spans}"
+}
+
+// Returns the headings, and then each node's cells in the forest's order.
+fn table_rows(
+  tree: Tree,
+  columns: [Column],
+  marks: Map<Size, Text>,
+  width: Width,
+) -> List<List<Text>> {
+  timeline = Timeline { extent: tree.extent(), width }
+  places = places_needed(tree)
+  path = if columns.has(:path) { path_times(tree) } else { Map<Size, Int>() }
+  var rows: List<List<Text>> = [columns.map(column => "{column.name}")], branches = Branches {}
+  for node in tree.forest.order {
+    time = tree.time(node)
+    own: Int? = if tree.node(node) is :lost(_) { none } else { tree.own_time(node) }
+    rows.push(columns.map(column => match column {
+      :start => cell(time.start - timeline.extent.start, places)
+      :total => cell(time.length(), places)
+      :own => own.map(micros => cell(micros, places)) else "?"
+      :waiting => own.map(micros => cell(time.length() - micros, places)) else "?"
+      :path => path.get(node).map(micros => cell(micros, places)) else ""
+      :timeline => bar(tree, node, timeline)
+      :run => marks.get(node) else ""
+      :operation => branches.next(tree, node) + describe(tree, node)
+    }))
+  }
+
+  rows
+}
+
+// The color is added once the table is laid out, because that replaces any escape in a cell.
+fn with_runs_in_yellow(table: Str, tree: Tree, marks: Map<Size, Text>) -> Text {
+  lines = table.lines()
+  var text = "{lines[0]}\n"
+  for row, node in tree.forest.order {
+    line = lines[row + 1]
+    text.add(if marks.has(node) { "{in_yellow(line)}\n" } else { "{line}\n" })
+  }
+
+  text
 }
 
 fn in_yellow(text: Str) -> Text { "\u{1b}[33m{text}\u{1b}[0m" }
@@ -61,6 +95,12 @@ fn run_marks(runs: [Run]) -> Map<Size, Text> {
   }
 
   marks
+}
+
+fn list_runs(runs: [Run]) -> Text {
+  var text = ""
+  for at, run in runs { text.add("{run_mark(at)}: {describe_run(run)}\n") }
+  text
 }
 
 fn describe_run(run: Run) -> Text {
@@ -83,26 +123,20 @@ fn places_needed(tree: Tree) -> decimal.Places {
   3
 }
 
-fn timing_cells(tree: Tree, node: Size, timeline: Timeline, places: decimal.Places) -> List<Text> {
-  time = tree.time(node)
-  start = cell(time.start - timeline.extent.start, places)
-  total = cell(time.length(), places)
-  if tree.node(node) is :lost(_) {
-    return [start, total, "?", "?", timeline.placeholder_bar(time)]
-  }
-
-  own = tree.own_time(node)
-  bar = timeline.span_bar(time, tree.child_times(node))
-  [start, total, cell(own, places), cell(time.length() - own, places), bar]
-}
-
 // Returns the path time of each node that's on the critical path.
-fn path_cells(tree: Tree, places: decimal.Places) -> Map<Size, Text> {
-  Map.of(critical_path(tree), step => (step.node, cell(step.path_time, places)))
+fn path_times(tree: Tree) -> Map<Size, Int> {
+  Map.of(critical_path(tree), step => (step.node, step.path_time))
 }
 
 fn cell(micros: Int, places: decimal.Places) -> Text {
   decimal.text(micros / 10.pow(3 - places), places).with_commas()
+}
+
+fn bar(tree: Tree, node: Size, timeline: Timeline) -> Text {
+  match tree.node(node) {
+    :lost(placeholder) => timeline.placeholder_bar(placeholder.time)
+    :recorded(span) => timeline.span_bar(span.time, tree.child_times(node))
+  }
 }
 
 fn describe(tree: Tree, node: Size) -> Text {
