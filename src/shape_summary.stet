@@ -31,10 +31,9 @@ fn in_ms(total: i128) -> Text { "{as_milliseconds(total)} ms" }
 fn lost_parents(trees: [Tree]) -> Text {
   claim result.is_empty() == trees.all(tree => tree.placeholders.is_empty())
 
-  times = trees.filter_map(tree => tree.lost_time())
-  if times.is_empty() { return "" }
+  if trees.all(tree => tree.placeholders.is_empty()) { return "" }
 
-  total = as_milliseconds(times.sum(time => i128(time)))
+  total = as_milliseconds(trees.sum(tree => i128(tree.lost_time())))
   "Lost parents cover {total} ms, which their callers may show as own time.\n"
 }
 

@@ -282,25 +282,28 @@ pub fn Tree.page_time(self) -> Int { @time(@entry()).length() }
 // A request lasts from its first start to its last end, even if that's after its root has ended.
 pub fn Tree.extent(self) -> Interval { hull(@lineage.spans.map(span => span.time)) }
 
-// Returns how long at least one placeholder is running, or none if the request has no placeholder.
-pub fn Tree.lost_time(self) -> Int? {
-  spec times = @placeholders.map(placeholder => placeholder.time)
-  claim (result is none) == @placeholders.is_empty()
-  claim every time in times { @extent().encloses(time) }
-  claim if result is some(covered) {
-    covered == @extent().length() - idle_count(times, @extent().start, @extent().end)
-  }
+// Returns how long at least one placeholder is running.
+pub fn Tree.lost_time(self) -> Int {
+  claim result == @lost_count(@extent())
+  claim every placeholder in @placeholders { @extent().encloses(placeholder.time) }
 
-  if @placeholders.is_empty() { return none }
-  extent = @extent()
-  extent.length() - own_time(extent, @placeholders.map(placeholder => placeholder.time))
+  @lost_time_in(@extent())
 }
 
-// Returns how much of the entry's time at least one placeholder is running.
+// Returns how much of that is within the entry.
 pub fn Tree.lost_page_time(self) -> Int {
-  spec times = @placeholders.map(placeholder => placeholder.time)
-  claim result == @page_time() - idle_count(times, @time(@entry()).start, @time(@entry()).end)
+  claim result == @lost_count(@time(@entry()))
   claim 0 <= result <= @page_time()
 
-  @page_time() - own_time(@time(@entry()), @placeholders.map(placeholder => placeholder.time))
+  @lost_time_in(@time(@entry()))
+}
+
+fn Tree.lost_time_in(self, window: Interval) -> Int {
+  window.length() - own_time(window, @placeholders.map(placeholder => placeholder.time))
+}
+
+// Counts the microseconds in the window during which at least one placeholder is running.
+pub spec fn Tree.lost_count(self, window: Interval) -> Int {
+  times = @placeholders.map(placeholder => placeholder.time)
+  window.length() - idle_count(times, window.start, window.end)
 }
