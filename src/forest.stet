@@ -1,6 +1,6 @@
 // Arranges numbered nodes into trees, given the parent that each one names. Nothing here recurses,
 // so a tree can be as deep as the input makes it.
-import ./loops { cut_loops, every_node_is_below_a_top, is_cut, is_loop }
+import ./loops { are_in_range, cut_loops, every_node_is_below_a_top, is_cut, is_loop }
 
 // Where a node is. `top` is the node with no parent that it's below, or else the node itself.
 pub data Place { parent: Size?, top: Size, depth: Size }
@@ -84,9 +84,7 @@ pub proof fn forest_has_no_loop(forest: Forest, nodes: [Size]) {
 
 // Each loop of parents is cut by making its lowest node a top.
 pub fn Forest.new(parents: [Size?]) -> Forest {
-  require every parent in parents {
-    if parent is some(above) { above < parents.size }
-  }
+  proved require are_in_range(parents)
 
   // A node is never put below any parent but the one that it names.
   claim result.places.size == parents.size
@@ -170,10 +168,7 @@ fn tops_of(parents: [Size?]) -> List<Size> {
 }
 
 fn children_of(parents: [Size?]) -> List<List<Size>> {
-  require every parent in parents {
-    if parent is some(above) { above < parents.size }
-  }
-
+  proved require are_in_range(parents)
   claim lists_children(result, parents)
 
   var children = List.filled(parents.size, List<Size>())

@@ -43,10 +43,7 @@ pub spec fn is_cut(kept: [Size?], parents: [Size?]) -> Bool {
 }
 
 pub fn cut_loops(parents: [Size?]) -> List<Size?> {
-  require every parent in parents {
-    if parent is some(above) { above < parents.size }
-  }
-
+  proved require are_in_range(parents)
   claim is_cut(result, parents)
 
   var kept = copy parents
@@ -77,10 +74,7 @@ pub fn cut_loops(parents: [Size?]) -> List<Size?> {
 
 // Says for each node whether following its parents leads back to it.
 pub fn on_loops(parents: [Size?]) -> List<Bool> {
-  require every parent in parents {
-    if parent is some(above) { above < parents.size }
-  }
-
+  proved require are_in_range(parents)
   claim result.size == parents.size
   claim every node, is_looping in result { is_looping == is_on_a_loop(parents, node) }
 
