@@ -1,12 +1,15 @@
 // One request's call tree.
+part tree_proofs
+
 import ./adoption {
-  Refusal, adopter, is_only_candidate, is_true_of, judge_families, proposed_parents,
+  Family, Refusal, adopter, is_justified, is_only_candidate, is_true_of, judge_families,
+  lists_families, proposed_parents,
 }
 import ./forest { Forest, forest_has_no_loop }
 import ./interval { Interval, hull, is_hull }
 import ./kind { Kind }
 import ./lineage { Callers, Lineage, recorded_parents, without_zero_parents }
-import ./loops { is_loop, is_on_a_loop }
+import ./loops { are_in_range, is_loop, is_on_a_loop }
 import ./own_time { idle_count, own_time }
 import ./span { Span }
 
@@ -21,11 +24,12 @@ pub type Tree {
   pub readonly forest: Forest,
 }
   claim @forest.places.size == @lineage.spans.size + @placeholders.size
-  claim every node, place in @forest.places {
-    if place.parent is some(above) { may_link(@lineage, @placeholders, node, above) }
-  }
   claim every node in 0..@lineage.spans.size {
     is_right_parent(@lineage, @placeholders, node, @forest.places[node].parent)
+  }
+  // A placeholder has no parent.
+  claim every node in @lineage.spans.size..@forest.places.size {
+    @forest.places[node].parent is none
   }
   claim every placeholder in @placeholders { is_needed(@lineage, placeholder) }
   claim @placeholders.all_distinct(placeholder => placeholder.id)
@@ -42,8 +46,8 @@ pub spec fn are_in_order(placeholders: [Placeholder]) -> Bool {
   }
 }
 
-// An orphan goes below the span that adopts it, or if none does, below its parent's placeholder.
-// Any other span stays where the records put it.
+// This is the rule for a span's parent. An orphan goes below the span that adopts it, or if none
+// does, below its parent's placeholder. Any other span stays where the records put it.
 pub spec fn is_right_parent(
   lineage: Lineage,
   placeholders: [Placeholder],
@@ -68,22 +72,6 @@ pub spec fn is_needed(lineage: Lineage, placeholder: Placeholder) -> Bool {
     and is_hull(placeholder.time, orphans.map(orphan => lineage.spans[orphan].time))
 }
 
-// A span may only go below the parent that it names, or that parent's placeholder. An orphan may
-// also go below the only plausible parent that encloses it.
-pub spec fn may_link(lineage: Lineage, placeholders: [Placeholder], node: Int, above: Int) -> Bool {
-  child = lineage.spans.get(node) else return false
-  named = child.parent else return false
-  if above >= lineage.spans.size {
-    return placeholders.get(above - lineage.spans.size) is some(lost) and lost.id == named
-  }
-
-  if lineage.spans.any(span => span.id == named) {
-    lineage.spans.get(above) is some(parent) and parent.id == named
-  } else {
-    is_only_candidate(lineage, above, node)
-  }
-}
-
 // The spans have to be one request's, each with an id of its own.
 pub fn Tree.new(take spans: List<Span>, callers: Callers = Frozen.of(Map())) -> Tree {
   require spans.size > 0
@@ -94,37 +82,14 @@ pub fn Tree.new(take spans: List<Span>, callers: Callers = Frozen.of(Map())) -> 
   claim identical(result.lineage.callers, callers)
 
   lineage = Lineage(spans, callers)
-  var parents = lineage.forest.parents()
-  var placeholders = List<Placeholder>()
   var families = judge_families(lineage)
   families.sort_by(family => (family.time.start, -family.time.end, family.lost_id[..]))
+
+  var parents = lineage.forest.parents(), placeholders = List<Placeholder>()
   for at, family in families {
-    invariant parents.size == lineage.spans.size + placeholders.size
-    invariant every node, parent in parents {
-      if parent is some(above) { may_link(lineage, placeholders, node, above) }
-    }
+    invariant are_placed(lineage, families[..at], Placing { placeholders, parents })
 
-    invariant every placeholder in placeholders {
-      is_needed(lineage, placeholder) and any done in families[..at] {
-        done.lost_id == placeholder.id and done.time == placeholder.time
-      }
-    }
-
-    invariant placeholders.all_distinct(placeholder => placeholder.id)
-    invariant are_in_order(placeholders)
-    invariant every node, span in lineage.spans {
-      parents[node] == lineage.forest.places[node].parent
-        or (span.parent is some(id) and lineage.orphans.has(id))
-    }
-
-    invariant every done in 0..at {
-      every orphan in families[done].orphans {
-        is_right_parent(lineage, placeholders, orphan, parents[orphan])
-      }
-    }
-
-    spec earlier = placeholders
-    spec before = parents
+    spec before = Placing { placeholders, parents }
     new_parent: Size = match family.verdict {
       :adopted(parent) => parent
       :refused(refusal) => {
@@ -134,64 +99,27 @@ pub fn Tree.new(take spans: List<Span>, callers: Callers = Frozen.of(Map())) -> 
       }
     }
 
-    prove every orphan in family.orphans {
-      is_right_parent(lineage, placeholders, orphan, new_parent)
-    }
-
-    prove every node in 0..lineage.spans.size {
-      if is_right_parent(lineage, earlier, node, before[node]) {
-        is_right_parent(lineage, placeholders, node, before[node])
-      }
-    }
-
     for orphan in family.orphans { parents[orphan] = new_parent }
-    prove every node in 0..lineage.spans.size {
-      parents[node] == if family.orphans.has(node) { new_parent } else { before[node] }
-    }
-
-    prove every node in 0..lineage.spans.size {
-      if family.orphans.has(node) or is_right_parent(lineage, earlier, node, before[node]) {
-        is_right_parent(lineage, placeholders, node, parents[node])
-      }
-    }
+    proof next_family_is_placed(lineage, families, at, before, Placing { placeholders, parents })
   }
 
-  prove every node in 0..lineage.spans.size {
-    is_right_parent(lineage, placeholders, node, parents[node])
-  }
-
+  proof every_span_is_placed(lineage, families, Placing { placeholders, parents })
   proof adoption_makes_no_loop(lineage, placeholders, parents)
   Tree { lineage, placeholders, forest: Forest(parents) }
 }
 
-// So the tree's forest has nothing to cut, and keeps every parent that it's given.
-proof fn adoption_makes_no_loop(lineage: Lineage, placeholders: [Placeholder], parents: [Size?]) {
-  require parents.size >= lineage.spans.size
-  require every node, parent in parents {
-    if node < lineage.spans.size {
-      is_right_parent(lineage, placeholders, node, parent)
+// A span that's below another either names that one, or is an orphan that no other plausible parent
+// encloses.
+pub proof fn only_its_sole_candidate_adopts_a_span(tree: Tree, node: Size, above: Size) {
+  require node < tree.lineage.spans.size, above < tree.lineage.spans.size
+  require tree.forest.places[node].parent == above
+
+  claim tree.lineage.spans[node].parent is some(named)
+    and if tree.lineage.spans.any(span => span.id == named) {
+      tree.lineage.spans[above].id == named
     } else {
-      parent is none
+      is_only_candidate(tree.lineage, above, node)
     }
-  }
-
-  claim every nodes: List<Size> { not is_loop(parents, nodes) }
-
-  prove every nodes: List<Size> { not is_loop(parents, nodes) } by {
-    if is_loop(parents, nodes) {
-      prove every at in 0..nodes.size {
-        nodes[at] < lineage.spans.size
-          and parents[nodes[at]] is some(above)
-          and above < lineage.spans.size
-      }
-
-      // An orphan on it would have been refused, so it's a loop of the lineage's own forest.
-      prove every node in nodes { parents[node] == proposed_parents(lineage)[node] }
-      prove every node in nodes { is_on_a_loop(proposed_parents(lineage), node) }
-      prove every node in nodes { parents[node] == lineage.forest.places[node].parent }
-      forest_has_no_loop(lineage.forest, nodes)
-    }
-  }
 }
 
 // A span that names a parent never looks like a root, unless the records themselves have a loop.
