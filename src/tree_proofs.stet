@@ -79,12 +79,6 @@ proof fn next_family_is_placed(
 
   prove every node in 0..lineage.spans.size {
     if is_right_parent(lineage, before.placeholders, node, before.parents[node]) {
-      is_right_parent(lineage, after.placeholders, node, before.parents[node])
-    }
-  }
-
-  prove every node in 0..lineage.spans.size {
-    if is_right_parent(lineage, before.placeholders, node, before.parents[node]) {
       is_right_parent(lineage, after.placeholders, node, after.parents[node])
     }
   }
