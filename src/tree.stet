@@ -215,6 +215,11 @@ pub fn Tree.lost_time(self) -> Int {
   claim result == @lost_count(@extent())
   claim every placeholder in @placeholders { @extent().encloses(placeholder.time) }
 
+  prove every placeholder in @placeholders {
+    (any span in @lineage.spans { span.time.start == placeholder.time.start })
+      and any span in @lineage.spans { span.time.end == placeholder.time.end }
+  }
+
   @lost_time_in(@extent())
 }
 
