@@ -1,11 +1,16 @@
 # spantree
 
-Builds a call tree for each request from scattered spans, and shows where the time went. It
-separates each operation's own time from its waiting, groups requests by the shape of their trees,
-and marks runs of similar calls that could have been batched. With `--by page`, it totals each page
-instead, and shows which calls the page waited for.
+spantree is a command that shows why a page was slow. It reads spans, which are records of one
+operation's start, end and parent, and builds each request's call tree from them. It then shows how
+much time each operation spent by itself and how much it waited, and marks similar calls that were
+made one after another and could have been batched.
 
-Build it with `stet release -o out/spantree`, and then try it:
+## Running it
+Build the program in the project's top folder, and give it a file of spans:
+
+```
+$ stet release -o out/spantree
+```
 
 ```
 $ out/spantree examples/shop.jsonl --slowest 1 --width 20
@@ -50,23 +55,33 @@ start  total  own  waiting  timeline                run  operation
    60     30   30        0  |          █████     |       └─ db: INSERT receipt #d
 ```
 
+The report groups requests whose trees have the same shape. Each group has a summary, and then a
+waterfall for each of its requests, which is a table with a row and a bar for each span. Here
+`--slowest 1` keeps just the slowest waterfall of each group.
+
+In the first group, the cart made four queries in a row, and one batch might save 73 ms. In the
+second, two spans name parents that were never recorded. Only one span could have been the parent of
+`#c`, so that one adopts it. Two could have been the parent of `#d`, so it's below a placeholder.
+
 ## Input
-Name any number of files, or none (or `-`) for standard input. Each line is a span, in any order:
+Name any number of files, or name none (or `-`) to read standard input. Each line is one span as a
+JSON object, and the lines may come in any order:
 
 ```json
 {"trace":"r1","id":"c","parent":"a","service":"cart","name":"load","start":20,"end":170}
 ```
 
-Spans with the same `trace` are one request. `trace`, `id` and `parent` are strings or numbers.
-`service` is optional, and other fields are ignored. `start` and `end` are numbers or RFC 3339
-timestamps, and are rounded to a microsecond. An ignored field may be repeated, and may repeat any
-key inside it. A line that repeats one of the span's own seven fields is skipped, even if the values
-are equal, with a warning that names the field.
+- `trace`, `id` and `parent` are strings or numbers. Spans with the same `trace` are one request,
+  and records with the same `trace` and `id` are one span. If two of those disagree, the longer is
+  kept.
+- `name` says what the operation was, and `service` may say where it ran.
+- `start` and `end` are numbers or RFC 3339 timestamps, and are rounded to a microsecond.
+- A root's `parent` is left out, null or empty. It may also be just zeros, as in `0` or
+  `"0000000000000000"`, unless another span of the request has exactly that id.
+- Other fields are ignored, even if they're repeated or repeat a key. A line that repeats one of the
+  span's own seven fields is skipped, even if the values are equal, and the warning names the field.
 
-A root's `parent` is left out, null or empty. It may also be just zeros, as in `0` or
-`"0000000000000000"`, unless another span of the request has exactly that id. So if a span whose id
-really was 0 is lost, its children show as roots.
-
+## Options and exit codes
 | Option | What it does |
 |-|-|
 | `--by shape\|page` | says what to group the requests by (default `shape`) |
@@ -77,11 +92,13 @@ really was 0 is lost, its children show as roots.
 | `--min-run N` | sets how many similar calls make a run (default 3) |
 | `--width N` | sets how wide the bars are (default 40) |
 
-It exits with 1 if it printed the report but left a record out, because a line was damaged or two
-records of one span disagreed. Standard error says which lines. It exits with 2 for a wrong option,
-a file that can't be read, or a `--request` that isn't there.
+The program exits with 1 if it printed the report but left a record out, because a line was damaged
+or two records of one span disagreed. A warning on standard error names the damaged line, or for a
+conflict, the line that was read later. It exits with 2 for a wrong option, a file that can't be
+read, a `--request` that isn't there or a report that can't be written, and otherwise with 0.
 
 ## Reading the report
+- **A shape** is which kinds of call are below which, whatever their order and number.
 - **Own time** is the part of a span when none of its children was running.
 - **An orphan** names a parent that was lost. Any other span of the request is a plausible parent,
   unless it's below that same lost parent, or `--caller` rules it out. The orphans of one lost parent
@@ -92,36 +109,19 @@ a file that can't be read, or a `--request` that isn't there.
   over the shape's requests. The records can't say who was waiting then, so that time is subtracted
   from no span, and a caller that only waited may be listed under "Most own time".
 - **Similar calls** have the same service, and names that differ only in numbers, UUIDs, hex ids or
-  'quoted strings'. Those are shown as `?`. Digits inside a word, as in `ec2`, are part of the name.
-  A `?` in the name never joins a value directly before it, so `/products/42?lang=en` is shown as
-  `/products/??lang=en`, and differs from `/products/?lang=en`.
-  A stray quote can pair with the start of a later string such as `'%x'`, and hide the text between
-  them, so calls that differ only there count as similar.
+  'quoted strings'. Those are shown as `?`, and such calls are of one **kind**. Digits inside a word,
+  as in `ec2`, are part of the name. A `?` in the name never joins a value directly before it, so
+  `/products/42?lang=en` is shown as `/products/??lang=en`, and differs from `/products/?lang=en`.
 - **A run** (`»1`, and yellow on a terminal) is similar calls with one parent, made one after
-  another. The saving is an estimate, which supposes that one batch takes as long as the slowest
-  call, and that no call needs an earlier one's answer.
+  another. Its saving is the time of all its calls but the slowest.
 - **Batching might save** is, for one kind of call in one request, the largest sum of savings from
   runs that don't overlap. A run lasts from its first call's start to its last call's end, and runs
-  that only touch don't overlap. A summary adds that up over its requests. The savings of different
-  kinds can't be added together, and a page gains only if it was waiting for those calls.
-- **A shape** is which kinds of call are below which, whatever their order and number.
-
-## Saying which service calls which
-Few orphans are adopted by their times alone, because the page's root encloses nearly everything. If
-you know that only `cart` calls `db`, say `--caller db=cart`. Then only spans of `cart` are plausible
-parents for an orphan of `db`, even in a request that has none. In the first example, `--caller
-db=web` has `web: POST /pay` adopt `db: INSERT receipt`, since `bank: charge` is ruled out.
-
-- Give it once for each SERVICE. It works with every other option.
-- The value is split at its first `=`, and the names match a span's `service` exactly. The two may be
-  the same, and neither has to be in the input. A value with no `=` or an empty side is a wrong
-  option, and so is giving one SERVICE twice.
-- An orphan that several plausible spans of CALLER enclose isn't adopted, even if they're nested.
-- Orphans of other services keep their plausible parents, and a span whose parent was recorded stays
-  where it is. The orphans of one lost parent are adopted together or not at all, even if their
-  services differ, so each of those services may need a `--caller`.
+  that only touch don't overlap. A summary adds that up over its requests.
 
 ## The report by page
+With `--by page`, the report groups requests by the call that they start with, and shows which calls
+each page waited for.
+
 ```
 $ out/spantree examples/shop.jsonl --by page --slowest 0
 15 spans in 3 requests of 2 pages
@@ -151,9 +151,7 @@ Critical path, mean of all and of the slowest 1:
   page time is the entry's total. A summary's second line gives page times.
 - **If the entry is a placeholder,** as when a browser or a proxy gives each request a parent id and
   records no span, the page goes by the kind of its first listed child. The title is then as in
-  `web: GET /cart (below a lost parent)`, and the page is separate from `web: GET /cart`. The records
-  can't say what was lost, so if it was the real root, the page is named after its first recorded
-  call, which other pages may start with too.
+  `web: GET /cart (below a lost parent)`, and the page is separate from `web: GET /cart`.
 - **The critical path** starts with the entry, over its whole time. A row's children are cut to its
   stretch of time, and those left with no length are ignored. From the stretch's end, the path takes
   the child that ends last but not after that point (of equals, the one listed first), moves to its
@@ -169,15 +167,66 @@ Critical path, mean of all and of the slowest 1:
   the run if fewer than `--min-run` remain. What's left is combined as for a shape. So a saving may
   be less than a run's own line says.
 
-The records have only times, and don't say who waited for whom, so the path has limits:
-- **Siblings that overlap even slightly count as concurrent.** At most one of two is on the path,
-  and the other's time may show as their parent's path time.
-- **A child that outlives its parent counts as waited for,** until its parent's stretch ends, even
-  if the parent only started it and went on.
+## Saying which service calls which
+Few orphans are adopted by their times alone, because the page's root encloses nearly everything. If
+you know that only `cart` calls `db`, say `--caller db=cart`. Then only spans of `cart` are plausible
+parents for an orphan of `db`, even in a request that has none. In the first example, `--caller
+db=web` has `web: POST /pay` adopt `db: INSERT receipt`, since `bank: charge` is ruled out.
 
-## Speed
-In either report, a million spans take 5 to 15 seconds and 1 to 2 GB of memory. A million requests of
-one span each take the most.
+- Give it once for each SERVICE. It works with every other option.
+- The value is split at its first `=`, and the names match a span's `service` exactly. The two may be
+  the same, and neither has to be in the input. A value with no `=` or an empty side is a wrong
+  option, and so is giving one SERVICE twice, even with the same CALLER.
+- Orphans of other services keep their plausible parents, and a span whose parent was recorded stays
+  where it is. The orphans of one lost parent are adopted together or not at all, even if their
+  services differ, so each of those services may need a `--caller`.
+
+## Limits
+The records have only times and names, and don't say who waited for whom. So a report can mislead in
+these ways.
+
+**Input**
+- If a client and a server share an id, as in Zipkin, the shorter span is left out with a warning.
+  That's usually the server's, which `--caller` may need as a parent.
+- A conflict's warning names only the line that was read later, which may be the one that was kept.
+- Ids are compared as they're written, so the parent `1.0` isn't the id `1`.
+- If a span whose id really was 0 is lost, its children show as roots.
+- If `--request` is given twice, only the last one counts, and there's no warning.
+
+**Adoption**
+- An orphan that several plausible spans of CALLER enclose isn't adopted, even if they're nested. So
+  `--caller` doesn't help where a service records both a handler and a step within it.
+- `--caller` can pick a bystander, if just one other span of CALLER was running at the time. The row
+  says that it was adopted, but the summary no longer counts that lost parent.
+- `--caller` can undo another service's adoption, where the two would make a loop.
+- A root whose own caller wasn't recorded is an orphan, so a longer orphan can adopt it.
+- "More than one plausible parent" may be true of just one orphan, while nothing encloses its
+  sibling. `--caller` can't help then.
+
+**Similar calls and savings**
+- `/products/?123` is the same kind of call as `/products/42`.
+- A value directly after a percent escape, as in `user%3A41` or a UUID after `%7B`, isn't recognized.
+- A statement that's passed as a string is hidden, so all calls like `EXEC sp_executesql N'SELECT a'`
+  are one kind.
+- `'dogs\' bowl'` isn't read as one string, so it breaks a run. A stray quote can pair with the start
+  of a later string such as `'%x'`, and calls that differ only between the two count as similar.
+- A saving supposes that one batch takes as long as the slowest call, and that no call needs an
+  earlier one's answer. The savings of different kinds can't be added together, and a page gains
+  only if it was waiting for those calls.
+
+**Pages and the critical path**
+- The first root decides the page and its time, however short it is. An `OPTIONS /cart` of 1 ms hides
+  the `GET /cart` that follows it in the same request.
+- If the real root was lost, the page is named after its first recorded call, which other pages may
+  start with too.
+- Siblings that overlap by even a microsecond count as concurrent. At most one of two is on the path,
+  and the other's time may show as their parent's path time.
+- Clocks that differ by a few milliseconds can move most of a service's path time to its caller.
+- A child that outlives its parent counts as waited for until its parent's stretch ends, even if the
+  parent only started it and went on. That can hide the call that the parent really waited for.
+
+**Size**
+- In either report, a million spans take 5 to 15 seconds and 1 to 2 GB of memory.
 
 ## What's proved, and what's tested
 The rules listed below are proved, though the proofs don't rule out a crash. The rules rest on these
@@ -260,12 +309,18 @@ on which file each is in. Generated lines check that ignored fields never change
 generated names check numbers, query strings and quotes in any script. The rest of parsing and of a
 summary, the bars and the options are mostly tested by examples.
 
-A script runs 100,000 spans that are wide, deep, looping or all orphans. Another checks that the
-time stays short for 16 arrangements of times and parents, and a third for 100,000 runs and
-placeholders that overlap in five ways. A fourth runs `--by page` on 100,000 spans in eight
-arrangements, and a fifth runs both reports on as many with up to 10,000 `--caller` options. Speed
-is only tested.
+The scripts in `test/` run the built program. One checks its exit codes, and the rest check its
+answers and its speed on 100,000 spans or more that are wide, deep, looping, overlapping or orphaned,
+in both reports and with up to 10,000 `--caller` options. Speed is only tested.
 
-**Checked at run time:** that a span doesn't end before it starts, and that its times are in range.
-A line that breaks either is skipped with a warning. Indexes and arithmetic that the compiler can't
-prove safe stop the program if they go wrong.
+**At run time,** the program checks that a span doesn't end before it starts, and that its times are
+in range. A line that breaks either is skipped with a warning. Indexes and arithmetic that the
+compiler can't prove safe stop the program if they go wrong.
+
+## Working on it
+`stet prove --thorough` proves the claims, and `stet test --thorough --scripts` runs every test.
+NOTES.md has the rules that must always hold, and the finer ones that this page leaves out.
+
+`src/main.stet` reads the input, and `src/report.stet` puts the report together from the other
+modules. Each module's tests are beside it, and `src/samples.tests` has the helpers that make spans.
+The tests of whole reports are in `src/end_to_end/`, with a file for each subject.
