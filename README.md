@@ -215,8 +215,8 @@ these ways.
   only if it was waiting for those calls.
 
 **Pages and the critical path**
-- The first root decides the page and its time, however short it is. An `OPTIONS /cart` of 1 ms hides
-  the `GET /cart` that follows it in the same request.
+- The first root decides the page and its time, however short it is. After an `OPTIONS /cart` of
+  1 ms, a `GET /cart` in the same request isn't in the summary at all.
 - If the real root was lost, the page is named after its first recorded call, which other pages may
   start with too.
 - Siblings that overlap by even a microsecond count as concurrent. At most one of two is on the path,
